@@ -1,0 +1,22 @@
+# Notes
+
+## Open questions
+SPEC.md is a short brief. These are the answers that were chosen where it's silent.
+- **Which way does the thread go?** Always clockwise. The deck has one card for each skip that
+  doesn't land beside the peg that it left, so a high card does the work of going backward.
+- **When is the star finished?** When neither player has a card to play. A player who alone has none
+  passes.
+- **Is a three-cornered piece on the rim a triangle?** No. The rim is curved, and a triangle needs
+  three sides of thread.
+- **Who gets the triangle that's left when a triangle is cut?** It's fresh, so whoever cut it.
+- **How many pegs?** An odd number, from 7 to 13. On an even ring three stretches can meet at one
+  point, and then the crossings alone wouldn't say how many regions there are.
+
+## Rules that must always hold
+1. No pair of pegs is joined twice, in either direction.
+2. Two stretches cross exactly when their four pegs alternate around the ring.
+3. The thread is never broken, and it skips just as many pegs as my card says.
+4. I can only play a card that I hold, and it then passes to my opponent. No other card moves.
+5. I claim every fresh triangle that my stretch makes, and nothing else. It's mine until it's cut.
+6. The computer plays by my rules, and values a move by the count that the scoreboard shows.
+7. The game goes on while either of us can play, and I'm never asked for a card when I can't.
