@@ -1,0 +1,27 @@
+import ./game { Game }
+import ./player { Player }
+import ./ring { Card, PegCount }
+
+// A game in which X starts with these cards and O with the rest, after some have been played.
+pub fn played(pegs: PegCount, x_cards: [Card], cards: [Card] = []) -> Game {
+  holders = List.filled_by(pegs - 3, at => if x_cards.has(at + 1) { Player.x } else { Player.o })
+  var position = Game.new(pegs, holders)
+  for card in cards {
+    if position.refusal(card) is not none { panic("the test played a card that it can't") }
+    position = position.after(card)
+  }
+
+  position
+}
+
+// A dealt game, after each choice has picked one of the cards that could be played.
+pub fn wandered(pegs: PegCount, seed: Int, choices: [u8]) -> Game {
+  var position = game.deal(pegs, seed)
+  for choice in choices {
+    moves = position.moves()
+    if moves.is_empty() { break }
+    position = position.after(moves[Int(choice) % moves.size])
+  }
+
+  position
+}
