@@ -40,6 +40,8 @@ pub fn Board.score(self, player: Player) -> Size {
   @regions.count(region => region.owner == player)
 }
 
+pub fn Board.lead(self, player: Player) -> Int { @score(player) - @score(player.opponent()) }
+
 pub fn Board.crossings_with(self, stretch: Stretch) -> Size {
   @stretches.count(laid => laid.crosses(stretch))
 }
