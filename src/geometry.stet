@@ -5,10 +5,12 @@ import ./ring { Peg, PegCount, Stretch }
 pub data Point { x: F64, y: F64 }
 pub data Line { from: Point, to: Point }
 
-pub fn peg_point(pegs: PegCount, peg: Peg) -> Point {
-  angle = tau * F64(peg) / F64(pegs)
-  Point { x: angle.sin(), y: angle.cos() }
+// The point on the rim that's this fraction of a lap clockwise from the top.
+pub fn rim_point(fraction: F64) -> Point {
+  Point { x: (tau * fraction).sin(), y: (tau * fraction).cos() }
 }
+
+pub fn peg_point(pegs: PegCount, peg: Peg) -> Point { rim_point(F64(peg) / F64(pegs)) }
 
 pub fn line_of(pegs: PegCount, stretch: Stretch) -> Line {
   Line { from: peg_point(pegs, stretch.from), to: peg_point(pegs, stretch.to) }

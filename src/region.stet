@@ -34,6 +34,18 @@ pub fn Region.whole_board(pegs: PegCount) -> Region {
   Region { corners, owner: none }
 }
 
+// The straight line from each corner to the next, even where the real side is an arc of the rim.
+fn Region.outline(self) -> List<Line> {
+  List.filled_by(@corners.size, at => {
+    Line { from: @corners[at].point, to: @corners[(at + 1) % @corners.size].point }
+  })
+}
+
+// Whether the point is inside that outline.
+pub fn Region.encloses(self, point: Point) -> Bool {
+  @outline().all(line => line.offset(point) < 0.0)
+}
+
 // A stretch that's being laid, and the player who is laying it.
 pub data Cut { stretch: Stretch, line: Line, player: Player }
 
