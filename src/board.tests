@@ -104,6 +104,15 @@ fn Board.expect_model_agrees(self, layers: [Player]) {
   // By Euler's formula, each stretch and each crossing adds one region.
   crossings = @stretches.sum(stretch => @crossings_with(stretch)) / 2
   expect @regions.size == 1 + @stretches.size + crossings
+
+  // The regions cover the board, and none is so small that the list would show it as nothing.
+  var covered = 0.0
+  for region in @regions {
+    expect region.share(@pegs) > 1e-6
+    covered += region.share(@pegs)
+  }
+
+  expect (covered - 1.0).abs() < 1e-9
 }
 
 test "triangles and their owners match a model, after every stretch" (

@@ -1,4 +1,5 @@
 // A piece of the board that no thread passes through, and how a stretch slices one in two.
+import math { tau }
 import ./geometry { Line, Point }
 import ./player { Player }
 import ./ring { Peg, PegCount, Stretch }
@@ -44,6 +45,20 @@ fn Region.outline(self) -> List<Line> {
 // Whether the point is inside that outline.
 pub fn Region.encloses(self, point: Point) -> Bool {
   @outline().all(line => line.offset(point) < 0.0)
+}
+
+// The fraction of the board that the region covers. Each side adds or takes away the wedge that it
+// makes with the board's center.
+pub fn Region.share(self, pegs: PegCount) -> F64 {
+  var share = 0.0
+  for at, line in @outline() {
+    share += match @corners[at].next_side {
+      :rim => 1.0 / F64(pegs)
+      :thread(_) => -line.offset(Point { x: 0.0, y: 0.0 }) / tau
+    }
+  }
+
+  share
 }
 
 // A stretch that's being laid, and the player who is laying it.
