@@ -1,0 +1,8 @@
+expect parse(" 3 ") == :play(3)
+expect parse("-1") == :play(-1)
+expect parse("Regions") == :regions
+expect parse("") == :picture
+expect parse(each("3 4", "3.0", "play", "99999999999999999999")) is none
+expect parse([0xff]) is none
+
+test "no line makes it panic" (line: List<u8>) { _ = parse(line) }

@@ -1,0 +1,117 @@
+// Runs a game at the terminal, a line at a time.
+import io
+import ./command
+import ./computer
+import ./game { Game }
+import ./picture { Style }
+import ./player { Player }
+import ./report
+import ./ring { Card }
+
+// `depth` is how many stretches the computer looks ahead.
+pub table Seat | depth: Size? {
+  human        | none
+  easy         | 1
+  normal       | 6
+  hard         | 12
+}
+
+const hint_depth = 6
+
+pub data Duel { game: Game, x: Seat, o: Seat, style: Style }
+
+fn Duel.seat(self, player: Player) -> Seat {
+  match player {
+    :x => @x
+    :o => @o
+  }
+}
+
+fn print_lines(lines: [Text]) {
+  for line in lines { Console.print(line) }
+}
+
+fn Duel.play(edit self, player: Player, card: Card) {
+  proved require @game.refusal(card) is none
+
+  Console.print("{player.label} plays {card}: {report.effect(@game, card)}")
+  @game = @game.after(card)
+  if @game.turn == player {
+    Console.print("{player.opponent().label} has no card to play, and passes.")
+  }
+}
+
+// Plays until it's a person's turn, or the star is finished.
+fn Duel.play_computers(edit self) {
+  while @game.turn is some(player) and @seat(player).depth is some(depth) {
+    @play(player, computer.choose(@game, depth).card)
+  }
+}
+
+fn Duel.show(self) {
+  Console.print("")
+  print_lines(picture.draw(@game.board, @style))
+  Console.print("")
+  if @game.turn is some(player) {
+    Console.print("Score: {report.scoreboard(@game.board)}. {report.hands(@game)}")
+    print_lines(report.menu(@game, player))
+  } else {
+    print_lines(report.finished_star(@game.board))
+  }
+}
+
+fn Duel.prompt(self) -> Text {
+  player = @game.turn else return "Type regions, picture or quit."
+  "{player.label}, which card? (or regions, hint, help, quit)"
+}
+
+fn Duel.hint(self) -> Text {
+  player = @game.turn else return "There's nothing left to play."
+  choice = computer.choose(@game, hint_depth)
+  standing = match choice.lead.sign() {
+    1 => "{choice.lead} ahead"
+    -1 => "{-choice.lead} behind"
+    else => "level"
+  }
+
+  "Try {choice.card}. Looking up to {hint_depth} stretches on, it leaves {player.label} {standing}."
+}
+
+fn Duel.try_card(edit self, card: Int) {
+  // A card that's refused costs nothing, not even the turn.
+  claim if (old @game).refusal(card) is not none { identical(@game, old @game) }
+
+  if @game.refusal(card) is some(reason) {
+    Console.print("You can't play {card}: {report.refusal(reason)}.")
+    return
+  }
+
+  @play(@game.turn else panic("a finished game refuses every card"), card)
+  @play_computers()
+  @show()
+}
+
+// Goes on until the player quits or the input ends, so that a finished star can still be explored.
+pub fn Duel.run(edit self) {
+  @play_computers()
+  @show()
+
+  var input = io.stdin()
+  loop {
+    Console.print(@prompt())
+    line = input.read_line() else break
+    match command.parse(line) {
+      some(:play(card)) => @try_card(card)
+      some(:picture) => @show()
+      some(:regions) => print_lines(report.regions(@game.board))
+      some(:hint) => Console.print(@hint())
+      some(:help) => Console.print(command.help)
+      some(:quit) => break
+      none => Console.print("That isn't a card's number or a command. Type help to see them.")
+    }
+  }
+
+  if @game.turn is not none {
+    Console.print("The star is left unfinished, at {report.scoreboard(@game.board)}.")
+  }
+}

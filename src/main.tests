@@ -1,0 +1,107 @@
+// These tests run the real main on a simulated machine.
+import server/scenarios { CommandResult, run_command }
+
+fn with_game(scene: fn()) { scenarios.run(main, autostart: false, scene) }
+
+// What a session prints after its heading, without the pictures and menus, which are indented.
+fn transcript(arguments: Str, input: Str) -> List<Text> {
+  run = run_command(arguments, input: input)
+  expect (run.exit_code, run.stderr) == (0, "")
+  run.stdout.lines()[2..].filter_map(line => {
+    if line.is_empty() or line.starts_with(" ") { none } else { some("{line}") }
+  })
+}
+
+const ask_x = "X, which card? (or regions, hint, help, quit)"
+const ask_o = "O, which card? (or regions, hint, help, quit)"
+
+test "two people take turns, and a mistake doesn't cost one" with scenarios {
+  with_game(() => {
+    expect transcript("--seed 1 -o human", "1\n5\nfive\n1\n6\n5\nquit\n1\n") == [
+      "Score: X 0, O 0. X holds 1 5 6. O holds 2 3 4.",
+      ask_x,
+      "X plays 1: A to C, crosses 0, cuts 0, claims 0: X 0, O 0",
+      "Score: X 0, O 0. X holds 5 6. O holds 1 2 3 4.",
+      ask_o,
+      "You can't play 5: it isn't in your hand.",
+      ask_o,
+      "That isn't a card's number or a command. Type help to see them.",
+      ask_o,
+      "O plays 1: C to E, crosses 0, cuts 0, claims 0: X 0, O 0",
+      "Score: X 0, O 0. X holds 1 5 6. O holds 2 3 4.",
+      ask_x,
+      "You can't play 6: E and C are already joined.",
+      ask_x,
+      "X plays 5: E to B, crosses 1, cuts 0, claims 1: X 1, O 0",
+      "Score: X 1, O 0. X holds 1 6. O holds 2 3 4 5.",
+      ask_o,
+      "The star is left unfinished, at X 1, O 0.",
+    ]
+  })
+}
+
+test "the computer answers a card, and the end of the input leaves the game" with scenarios {
+  with_game(() => {
+    expect transcript("--seed 1", "hint\n1")[2..] == [
+      "Try 1. Looking up to 6 stretches on, it leaves X 2 behind.",
+      ask_x,
+      "X plays 1: A to C, crosses 0, cuts 0, claims 0: X 0, O 0",
+      "O plays 1: C to E, crosses 0, cuts 0, claims 0: X 0, O 0",
+      "Score: X 0, O 0. X holds 1 5 6. O holds 2 3 4.",
+      ask_x,
+      "The star is left unfinished, at X 0, O 0.",
+    ]
+  })
+}
+
+test "a pass is announced, and a finished star can be explored but not played" with scenarios {
+  with_game(() => {
+    lines = transcript("--seed 1 --pegs 7 -x easy", "1\nhint\nregions\n")
+    expect lines[5..8] == [
+      "O plays 1: F to A, crosses 2, cuts 1, claims 3: X 1, O 3",
+      "X has no card to play, and passes.",
+      "O plays 3: A to E, crosses 2, cuts 2, claims 5: X 0, O 7",
+    ]
+
+    expect lines[19..24] == [
+      "Final score: X 13, O 15. O wins.",
+      "Type regions, picture or quit.",
+      "You can't play 1: the star is finished.",
+      "Type regions, picture or quit.",
+      "There's nothing left to play.",
+    ]
+
+    expect lines.count(line => line.starts_with("triangle       O")) == 15
+    expect lines.last() == "Type regions, picture or quit."
+  })
+}
+
+test "the seed that a game prints repeats it" with scenarios {
+  with_game(() => {
+    first = run_command("-x easy -o easy").stdout
+    seed = first.lines()[0].cut_last(' ').1 else panic("the heading ends with the seed")
+    expect run_command("-x easy -o easy --seed {seed.trim_suffix(".")}").stdout == first
+  })
+}
+
+test "a person can play to the end from either seat" (seed: u8, is_x: Bool) with scenarios {
+  seats = if is_x { "-o easy" } else { "-x easy -o human" }
+  with_game(() => {
+    lines = transcript("--pegs 7 --seed {seed} {seats}", "1\n2\n3\n4\n".repeat(14))
+    expect lines.count(line => line.starts_with("Final score")) == 1
+    expect not lines.has(if is_x { ask_o } else { ask_x })
+  })
+}
+
+test "options" with scenarios {
+  with_game(() => {
+    refused = CommandResult {
+      exit_code: 2,
+      stderr: "pegs: --pegs: must be 7, 9, 11 or 13 (see --help)\n",
+    }
+
+    for pegs in [5, 8, 15] { expect run_command("--pegs {pegs}") == refused }
+    expect run_command("-o nobody").exit_code == 2
+    expect run_command("--ascii", input: "help\nregions\n").stdout.is_ascii()
+  })
+}
