@@ -56,6 +56,12 @@ pub fn Board.pull_to(edit self, to: Peg, player: Player) {
   // A stretch never wins the opponent a point.
   claim @score(player.opponent()) <= (old self).score(player.opponent())
 
+  // Every triangle that wasn't there before is the player's.
+  claim every piece in @regions {
+    (any earlier in old @regions { identical(earlier, piece) })
+      or piece.owner == if region.is_triangle(piece.corners) { some(player) } else { none }
+  }
+
   stretch = Stretch { from: @tip, to }
   cut = Cut { stretch, line: geometry.line_of(@pegs, stretch), player }
   @regions = sliced(@regions, cut)
@@ -69,6 +75,14 @@ fn sliced(regions: [Frozen<Region>], cut: Cut) -> List<Frozen<Region>> {
     if not cut.passes_through(region) {
       any kept in result { identical(kept, region) }
     }
+  }
+
+  // Each region that it slices gives way to two, which can only be the player's.
+  claim result.size == regions.size + regions.count(region => cut.passes_through(region))
+  claim every piece in result {
+    (any region in regions { identical(region, piece) and not cut.passes_through(region) })
+      or piece.owner is none
+      or piece.owner == cut.player
   }
 
   // The opponent is left with just the triangles that it misses.
