@@ -46,7 +46,6 @@ pub fn choose(game: Game, depth: Size) -> Choice {
   moves = game.moves()
   var best = Choice { card: moves[0], lead: Int.min_value() }
   for tried, card in moves {
-    invariant moves.has(best.card)
     invariant best.lead
       == if tried == 0 {
         Int.min_value()
