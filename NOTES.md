@@ -20,3 +20,15 @@ SPEC.md is a short brief. These are the answers that were chosen where it's sile
 5. I claim every fresh triangle that my stretch makes, and nothing else. It's mine until it's cut.
 6. The computer plays by my rules, and values a move by the count that the scoreboard shows.
 7. The game goes on while either of us can play, and I'm never asked for a card when I can't.
+
+## Other rules
+- The thread starts at peg A, and X plays first. Each player is dealt half the deck, face up.
+- The deck has one of each card, from 1 to three less than the number of pegs.
+- Cutting a triangle costs its owner the point, even if they cut it themselves.
+- Equal scores are a draw.
+- A refused card, or a line that isn't a command, doesn't cost the turn. A blank line shows the
+  picture again, and commands can be in either case.
+- When cards are equally good, the computer plays the lowest. A hint looks 6 stretches ahead.
+- The picture never hides thread under a mark, so a very small triangle may have none.
+- A finished star can still be looked at. `quit` or the end of the input exits with 0, finished or
+  not, and a wrong option exits with 2.
