@@ -71,7 +71,8 @@ each region's shape, owner, share of the board and corners. A corner is a peg, o
 Proved, for every game:
 - No pair of pegs is joined twice. The thread is unbroken, and skips as many pegs as the card says.
 - The test for whether two stretches cross says yes exactly when their four pegs alternate.
-- Only a card that you hold can be played. It passes to your opponent, and no other card moves.
+- You can play any card that you hold whose pegs aren't joined yet, and no other. It passes to your
+  opponent, and the other cards stay where they are.
 - You only have the turn if you have a card to play, and only miss it if you have none. The game
   isn't over while a card can be played.
 - Every triangle has an owner, and nothing else does. A fresh one goes to whoever made it, and a

@@ -75,6 +75,12 @@ pub fn Game.hand(self, player: Player) -> List<Card> {
 
 // Why the player whose turn it is can't play this card, if they can't.
 pub fn Game.refusal(self, card: Int) -> Refusal? {
+  // Any card in the player's hand is accepted, unless its two pegs are already joined.
+  claim (result is none)
+    == (1 <= card <= @holders.size
+      and @turn == @holders[card - 1]
+      and not @board.is_joined(stretch_for(@board, card)))
+
   player = @turn else return :finished
   if not @holds(player, card) { return :not_in_hand }
   if not is_open(@board, card) { return :already_joined(stretch_for(@board, card)) }
