@@ -46,6 +46,47 @@ pub fn Board.crossings_with(self, stretch: Stretch) -> Size {
   @stretches.count(laid => laid.crosses(stretch))
 }
 
+// The cut that the player would make by pulling the thread on to this peg.
+pub fn Board.cut_to(self, to: Peg, player: Player) -> Cut {
+  claim result.stretch == Stretch { from: @tip, to } and result.player == player
+
+  stretch = Stretch { from: @tip, to }
+  Cut { stretch, line: geometry.line_of(@pegs, stretch), player }
+}
+
+// A region that the stretch misses stays as it was, with its owner.
+pub spec fn keeps_uncut(before: [Frozen<Region>], cut: Cut, after: [Frozen<Region>]) -> Bool {
+  every region in before {
+    if not cut.passes_through(region) {
+      any kept in after { identical(kept, region) }
+    }
+  }
+}
+
+// A region that the stretch slices leaves both of its pieces on the board.
+pub spec fn keeps_both_pieces(before: [Frozen<Region>], cut: Cut, after: [Frozen<Region>]) -> Bool {
+  every region in before {
+    if cut.passes_through(region) and cut.slice(region) returns pair {
+      (any piece in after { identical(piece, Frozen.of(pair.0)) })
+        and any piece in after { identical(piece, Frozen.of(pair.1)) }
+    }
+  }
+}
+
+// Any region but an uncut one is fresh, and is the player's just when it's a triangle.
+pub spec fn awards_fresh(before: [Frozen<Region>], cut: Cut, after: [Frozen<Region>]) -> Bool {
+  every piece in after {
+    (any earlier in before {
+      identical(earlier, piece) and not cut.passes_through(earlier)
+    }) or piece.owner == if region.is_triangle(piece.corners) { some(cut.player) } else { none }
+  }
+}
+
+// How many of an owner's triangles the stretch misses.
+pub spec fn uncut_score(regions: [Frozen<Region>], cut: Cut, owner: Player) -> Int {
+  regions.count(region => region.owner == owner and not cut.passes_through(region))
+}
+
 // Pulls the thread on to a peg, and slices each region on the way.
 pub fn Board.pull_to(edit self, to: Peg, player: Player) {
   require to < @pegs, to != @tip
@@ -56,42 +97,39 @@ pub fn Board.pull_to(edit self, to: Peg, player: Player) {
   // A stretch never wins the opponent a point.
   claim @score(player.opponent()) <= (old self).score(player.opponent())
 
-  // Every triangle that wasn't there before is the player's.
-  claim every piece in @regions {
-    (any earlier in old @regions { identical(earlier, piece) })
-      or piece.owner == if region.is_triangle(piece.corners) { some(player) } else { none }
-  }
+  // A triangle is its owner's until it's cut, and each fresh one is the player's.
+  spec laid = old @cut_to(to, player)
+  claim keeps_uncut(old @regions, laid, @regions)
+  claim awards_fresh(old @regions, laid, @regions)
+  claim @score(player.opponent()) == uncut_score(old @regions, laid, player.opponent())
+  claim @score(player) >= uncut_score(old @regions, laid, player)
 
-  stretch = Stretch { from: @tip, to }
-  cut = Cut { stretch, line: geometry.line_of(@pegs, stretch), player }
+  // Each region that it slices gives way to its two pieces.
+  claim keeps_both_pieces(old @regions, laid, @regions)
+  claim @regions.size
+    == old @regions.size + (old @regions).count(region => laid.passes_through(region))
+
+  cut = @cut_to(to, player)
   @regions = sliced(@regions, cut)
-  @stretches.push(stretch)
+  @stretches.push(cut.stretch)
   @tip = to
 }
 
 fn sliced(regions: [Frozen<Region>], cut: Cut) -> List<Frozen<Region>> {
-  // A region that the stretch misses stays as it was, with its owner.
-  claim every region in regions {
-    if not cut.passes_through(region) {
-      any kept in result { identical(kept, region) }
-    }
-  }
+  claim keeps_uncut(regions, cut, result)
+  claim awards_fresh(regions, cut, result)
+  claim result.count(region => region.owner == cut.player.opponent())
+    == uncut_score(regions, cut, cut.player.opponent())
+  claim result.count(region => region.owner == cut.player) >= uncut_score(regions, cut, cut.player)
 
-  // Each region that it slices gives way to two, which can only be the player's.
+  // Each region that it slices gives way to its two pieces.
   claim result.size == regions.size + regions.count(region => cut.passes_through(region))
-  claim every piece in result {
-    (any region in regions { identical(region, piece) and not cut.passes_through(region) })
-      or piece.owner is none
-      or piece.owner == cut.player
-  }
-
-  // The opponent is left with just the triangles that it misses.
-  claim result.count(region => region.owner == cut.player.opponent()) == regions.count(region => {
-    region.owner == cut.player.opponent() and not cut.passes_through(region)
-  })
+  claim keeps_both_pieces(regions, cut, result)
 
   var pieces = List<Frozen<Region>>()
-  for region in regions {
+  for at, region in regions {
+    invariant keeps_both_pieces(regions[..at], cut, pieces)
+
     if cut.passes_through(region) {
       (left, right) = cut.slice(region)
       pieces.push(Frozen.of(left))

@@ -1,6 +1,6 @@
 // The cards, and whose turn it is.
 import random
-import ./board { Board }
+import ./board { Board, awards_fresh, keeps_both_pieces, keeps_uncut, uncut_score }
 import ./player { Player }
 import ./ring { Card, PegCount, Stretch }
 
@@ -122,6 +122,15 @@ pub fn Game.after(self, card: Card) -> Game {
       and (result.turn == player.opponent())
         == can_move(result.board, result.holders, player.opponent())
   }
+
+  // Whoever played the card gets every fresh triangle, and nobody loses one that it didn't cut.
+  spec mover = @holders[card - 1]
+  spec cut = @board.cut_to(stretch_for(@board, card).to, mover)
+  claim awards_fresh(@board.regions, cut, result.board.regions)
+  claim keeps_both_pieces(@board.regions, cut, result.board.regions)
+  claim keeps_uncut(@board.regions, cut, result.board.regions)
+  claim result.board.score(mover) >= uncut_score(@board.regions, cut, mover)
+  claim result.board.score(mover.opponent()) == uncut_score(@board.regions, cut, mover.opponent())
 
   player = @turn else panic("a card is only played before the star is finished")
   var board = copy @board, holders = copy @holders
