@@ -42,6 +42,13 @@ pub fn choose(game: Game, depth: Size) -> Choice {
       and every card in game.moves() { outcome(game.after(card), player, depth - 1) <= result.lead }
   }
 
+  // Every lower card gives less, so a tie goes to the lowest.
+  claim if game.turn is some(player) {
+    every card in game.moves() {
+      if card < result.card { outcome(game.after(card), player, depth - 1) < result.lead }
+    }
+  }
+
   player = game.turn else panic("a card is only chosen before the star is finished")
   moves = game.moves()
   var best = Choice { card: moves[0], lead: Int.min_value() }
@@ -55,6 +62,10 @@ pub fn choose(game: Game, depth: Size) -> Choice {
 
     invariant every earlier in moves[..tried] {
       outcome(game.after(earlier), player, depth - 1) <= best.lead
+    }
+
+    invariant every lower in moves {
+      if lower < best.card { outcome(game.after(lower), player, depth - 1) < best.lead }
     }
 
     lead = search(game.after(card), player, depth - 1, best.lead, Int.max_value())

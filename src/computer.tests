@@ -1,3 +1,4 @@
+import random
 import ./helpers { played, wandered }
 import ./ring { PegCount }
 
@@ -32,6 +33,15 @@ fn minimax(game: Game, player: Player, depth: Int) -> Int {
   if game.turn == player { leads[leads.size - 1] } else { leads[0] }
 }
 
+// The lowest of the cards that give the best lead, and that lead.
+fn plain_choice(game: Game, player: Player, depth: Int) -> Choice {
+  choices = game.moves().map(card => {
+    Choice { card, lead: minimax(game.after(card), player, depth - 1) }
+  })
+
+  choices.sorted_by(choice => (-choice.lead, choice.card))[0]
+}
+
 type Depth = Int where 1 <= it <= 3
 
 test "it agrees with a search that prunes nothing" (
@@ -43,4 +53,14 @@ test "it agrees with a search that prunes nothing" (
   game = wandered(pegs, seed, choices)
   player = game.turn else return
   expect choose(game, depth).lead == minimax(game, player, depth)
+  expect choose(game, depth) == plain_choice(game, player, depth)
+}
+
+// Pruning has most room to go wrong in a deep search, and late in a game, when players pass.
+test "it agrees with that search on every turn of a game, looking to the end" (seed: Int) {
+  var game = wandered(7, seed, []), rng = random.new(seed)
+  while game.turn is some(player) {
+    expect choose(game, 14) == plain_choice(game, player, 14)
+    game = game.after(rng.choice(game.moves()) else panic("whoever has the turn has a card"))
+  }
 }

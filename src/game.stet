@@ -95,6 +95,9 @@ pub fn Game.moves(self) -> List<Card> {
   }
 
   claim result.is_empty() == (@turn is none)
+  claim every later in 0..result.size {
+    every earlier in 0..later { result[earlier] < result[later] }
+  }
 
   var cards = List<Card>()
   for card in 1..=@holders.size {
