@@ -1,5 +1,7 @@
 // These tests run the real main on a simulated machine.
 import server/scenarios { CommandResult, run_command }
+import ./computer
+import ./ring
 
 fn with_game(scene: fn()) { scenarios.run(main, autostart: false, scene) }
 
@@ -73,6 +75,82 @@ test "a pass is announced, and a finished star can be explored but not played" w
 
     expect lines.count(line => line.starts_with("triangle       O")) == 15
     expect lines.last() == "Type regions, picture or quit."
+  })
+}
+
+// The line that names the star of seed 1, when each player looks this many stretches ahead.
+fn star_line(x_depth: Size, o_depth: Size) -> Text {
+  var position = game.deal(9, 1), line = "The star is finished: A"
+  while position.turn is some(player) {
+    depth = if player == :x { x_depth } else { o_depth }
+    position = position.after(computer.choose(position, depth).card)
+    line.push_char(ring.peg_name(position.board.tip))
+  }
+
+  line
+}
+
+test "easy, normal and hard look 1, 6 and 12 stretches ahead, from either seat" with scenarios {
+  with_game(() => {
+    for (level, depth) in [("easy", 1), ("normal", 6), ("hard", 12)] {
+      expect transcript("--seed 1 -x {level} -o easy", "").has(star_line(depth, 1))
+      expect transcript("--seed 1 -x easy -o {level}", "").has(star_line(1, depth))
+    }
+
+    // O is normal unless it's told otherwise.
+    expect transcript("--seed 1 -x easy", "").has(star_line(1, 6))
+  })
+}
+
+// Otherwise the test above could pass with a wrong depth.
+test "on seed 1, the levels and the depths beside them each make a different star" {
+  depths: List<Size> = [1, 2, 5, 6, 7, 11, 12, 13]
+  expect Set.of(depths.map(depth => star_line(depth, 1))).size == depths.size
+  expect Set.of(depths.map(depth => star_line(1, depth))).size == depths.size
+}
+
+test "each hint is the best card 6 stretches on, and says how its player will stand"
+    with scenarios {
+  var position = game.deal(9, 1), input = "", expected = List<Text>()
+  while position.turn is some(player) {
+    choice = computer.choose(position, 6)
+    standing = if choice.lead > 0 {
+      "{choice.lead} ahead"
+    } else if choice.lead < 0 {
+      "{choice.lead.abs()} behind"
+    } else {
+      "level"
+    }
+
+    expected.push(
+      "Try {choice.card}. Looking up to 6 stretches on, it leaves {player.label} {standing}."
+    )
+
+    // The players ignore the hints, so that the lead changes hands.
+    card = position.moves()[0]
+    input.add("hint\n{card}\n")
+    position = position.after(card)
+  }
+
+  for ending in [" ahead.", " behind.", " level."] {
+    expect expected.any(line => line.ends_with(ending))
+  }
+
+  with_game(() => {
+    hints = transcript("--seed 1 -o human", input).filter(line => line.starts_with("Try"))
+    expect hints == expected
+  })
+}
+
+test "the last hints of a game foretell its final score" with scenarios {
+  with_game(() => {
+    cards = "1 1 1 2 2 1 3 3 3 4 4 4 hint 3 hint 3".replace(" ", "\n")
+    lines = transcript("--seed 1 --pegs 7 -o human", cards)
+    expect lines.filter(line => line.starts_with("Try") or line.starts_with("Final")) == [
+      "Try 3. Looking up to 6 stretches on, it leaves X 2 behind.",
+      "Try 3. Looking up to 6 stretches on, it leaves O 2 ahead.",
+      "Final score: X 13, O 15. O wins.",
+    ]
   })
 }
 
