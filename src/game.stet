@@ -46,6 +46,8 @@ fn next_turn(board: Board, holders: [Player], due: Player) -> Player? {
 
 pub fn Game.new(pegs: PegCount, take holders: List<Player>) -> Game {
   require holders.size == ring.highest_card(pegs)
+  claim result.holders == old holders
+  claim result.board.pegs == pegs and result.board.stretches.is_empty()
 
   board = Board.new(pegs)
   turn = next_turn(board, holders, :x)
@@ -54,6 +56,14 @@ pub fn Game.new(pegs: PegCount, take holders: List<Player>) -> Game {
 
 // Shuffles the deck, and gives each player half.
 pub fn deal(pegs: PegCount, seed: Int) -> Game {
+  claim result.holders.size == pegs - 3
+  claim result.holders.count_of(:x) == result.holders.count_of(:o)
+
+  // X starts, from the first peg of a bare board.
+  claim result.turn == :x
+  claim result.board.pegs == pegs and result.board.stretches.is_empty() and result.board.tip == 0
+  claim every player: Player { result.board.score(player) == 0 }
+
   var holders = List.filled_by(ring.highest_card(pegs), at => Player.all[at % 2])
   var rng = random.new(seed)
   rng.shuffle(edit holders)
@@ -65,6 +75,11 @@ pub fn Game.holds(self, player: Player, card: Int) -> Bool {
 }
 
 pub fn Game.hand(self, player: Player) -> List<Card> {
+  claim every card in result { card <= @holders.size and @holders[card - 1] == player }
+  claim every card in 1..=@holders.size {
+    if @holders[card - 1] == player { result.has(card) }
+  }
+
   var cards = List<Card>()
   for card in 1..=@holders.size {
     if @holds(player, card) { cards.push(card) }

@@ -27,6 +27,32 @@ test "a deal is even, and X starts" (pegs: PegCount, seed: Int) {
   expect game.turn == :x
 }
 
+// These are the seeds that a game picks among. n cards can be halved in n! / ((n / 2)!)^2 ways.
+test "every even deal turns up, and none much more often than another" {
+  (pegs, possible) = each((7, 6), (9, 20), (11, 70), (13, 252))
+  var counts = Map<List<Card>, Int>()
+  for seed in 0..10_000 { counts.increment(deal(pegs, seed).hand(:x)) }
+  expect counts.size == possible
+
+  // A fair shuffle strays from the mean by about its square root.
+  mean = 10_000.0 / F64(possible)
+  for _, count in counts { expect (F64(count) - mean).abs() < 4.0 * mean.sqrt() }
+}
+
+test "every bit of the seed counts" {
+  bit = each(0..64)
+  seeds = [1, 2, 3]
+  expect seeds.map(seed => deal(13, seed).holders)
+    != seeds.map(seed => deal(13, seed ^ (1 <<% bit)).holders)
+}
+
+test "a seed that someone wrote down still gives the same deal" {
+  expect deal(7, 7).hand(:x) == [3, 4]
+  expect deal(9, 7).hand(:x) == [1, 3, 6]
+  expect deal(11, 9999).hand(:x) == [3, 5, 6, 8]
+  expect deal(13, 9999).hand(:x) == [3, 5, 7, 9, 10]
+}
+
 test "every game ends, with the thread back at the first peg" (pegs: PegCount, seed: Int) {
   var game = deal(pegs, seed), rng = random.new(seed)
   while rng.choice(game.moves()) is some(card) { game = game.after(card) }

@@ -162,6 +162,26 @@ test "the seed that a game prints repeats it" with scenarios {
   })
 }
 
+test "the ring and the seed that are asked for are the ones that are dealt" with scenarios {
+  with_game(() => {
+    expect run_command("--pegs 13 --seed 9999 -o hard").stdout.lines()[..2] == [
+      "Thread Around the Pegs: 13 pegs, seed 9999.",
+      "X is human, and O is hard. Type help for the rules.",
+    ]
+
+    expect transcript("--pegs 13 --seed 9999", "")[0]
+      == "Score: X 0, O 0. X holds 3 5 7 9 10. O holds 1 2 4 6 8."
+  })
+}
+
+test "games without a seed get different deals" with scenarios {
+  with_game(() => {
+    var deals = Set<Text>()
+    for _ in 0..8 { deals.add(transcript("--pegs 13", "")[0]) }
+    expect deals.size >= 6
+  })
+}
+
 test "a person can play to the end from either seat" (seed: u8, is_x: Bool) with scenarios {
   seats = if is_x { "-o easy" } else { "-x easy -o human" }
   with_game(() => {
