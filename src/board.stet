@@ -24,6 +24,13 @@ spec fn end_of(stretches: [Stretch]) -> Int {
   if stretches.size == 0 { 0 } else { stretches[stretches.size - 1].to }
 }
 
+// Each card adds a stretch, and the pairs of pegs run out, so every game ends.
+pub proof fn thread_runs_out(board: Board) {
+  claim board.stretches.size <= 13 * 13
+
+  pigeonhole_in_range(board.stretches, stretch => 13 * stretch.from + stretch.to, 0, 13 * 13)
+}
+
 pub fn Board.new(pegs: PegCount) -> Board {
   claim result.pegs == pegs and result.stretches.is_empty()
   claim every player: Player { result.score(player) == 0 }
@@ -35,8 +42,19 @@ pub fn Board.is_joined(self, stretch: Stretch) -> Bool {
   @stretches.any(laid => laid.joins_same_pegs(stretch))
 }
 
+// A card is refused by this test, so it mustn't say yes to a pair that's free.
+pub proof fn joined_means_laid(board: Board, from: Peg, to: Peg) {
+  claim board.is_joined(Stretch { from, to })
+    == (board.stretches.has(Stretch { from, to })
+      or board.stretches.has(Stretch { from: to, to: from }))
+}
+
 // The scoreboard and the computer both take their numbers from here.
 pub fn Board.score(self, player: Player) -> Size {
+  // A point for each of the player's triangles, and for nothing else.
+  claim result
+    == @regions.count(piece => region.is_triangle(piece.corners) and piece.owner == player)
+
   @regions.count(region => region.owner == player)
 }
 

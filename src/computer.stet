@@ -34,6 +34,7 @@ spec fn best_of_first(game: Game, player: Player, depth: Int, count: Int) -> Int
 // Looks `depth` stretches ahead, for the player whose turn it is. A tie goes to the lowest card.
 pub fn choose(game: Game, depth: Size) -> Choice {
   require game.turn is not none, depth >= 1
+  claim terminates
   claim game.refusal(result.card) is none
 
   // The chosen card gives the lead that's promised, and no other card gives more.

@@ -32,7 +32,8 @@ fn print_lines(lines: [Text]) {
 }
 
 fn Duel.play(edit self, player: Player, card: Card) {
-  proved require @game.refusal(card) is none
+  proved require @game.refusal(card) is none and @game.turn == player
+  claim identical(self, Duel { ..old self, game: (old @game).after(card) })
 
   Console.print("{player.label} plays {card}: {report.effect(@game, card)}")
   @game = @game.after(card)
@@ -43,6 +44,15 @@ fn Duel.play(edit self, player: Player, card: Card) {
 
 // Plays until it's a person's turn, or the star is finished.
 fn Duel.play_computers(edit self) {
+  claim if @game.turn is some(player) { @seat(player).depth is none }
+
+  // No card is ever played for a person.
+  claim if (old @game).turn is some(player) and (old self).seat(player).depth is none {
+    identical(self, old self)
+  }
+
+  claim (old @game).board.stretches.is_prefix_of(@game.board.stretches)
+
   while @game.turn is some(player) and @seat(player).depth is some(depth) {
     @play(player, computer.choose(@game, depth).card)
   }
@@ -80,6 +90,11 @@ fn Duel.hint(self) -> Text {
 fn Duel.try_card(edit self, card: Int) {
   // A card that's refused costs nothing, not even the turn.
   claim if (old @game).refusal(card) is not none { identical(@game, old @game) }
+
+  // Any other is played, before whatever the computer answers.
+  claim if (old @game).refusal(card) is none {
+    (old @game).after(card).board.stretches.is_prefix_of(@game.board.stretches)
+  }
 
   if @game.refusal(card) is some(reason) {
     Console.print("You can't play {card}: {report.refusal(reason)}.")

@@ -48,6 +48,7 @@ pub fn Game.new(pegs: PegCount, take holders: List<Player>) -> Game {
   require holders.size == ring.highest_card(pegs)
   claim result.holders == old holders
   claim result.board.pegs == pegs and result.board.stretches.is_empty()
+  claim if (old holders).has(:x) { result.turn == :x }
 
   board = Board.new(pegs)
   turn = next_turn(board, holders, :x)
@@ -65,6 +66,7 @@ pub fn deal(pegs: PegCount, seed: Int) -> Game {
   claim every player: Player { result.board.score(player) == 0 }
 
   var holders = List.filled_by(ring.highest_card(pegs), at => Player.all[at % 2])
+  prove holders.count_of(:x) == holders.count_of(:o) by { cases pegs }
   var rng = random.new(seed)
   rng.shuffle(edit holders)
   Game.new(pegs, holders)
@@ -95,6 +97,11 @@ pub fn Game.refusal(self, card: Int) -> Refusal? {
     == (1 <= card <= @holders.size
       and @turn == @holders[card - 1]
       and not @board.is_joined(stretch_for(@board, card)))
+
+  // The reason that's given is true.
+  claim (result is some(:finished)) == (@turn is none)
+  claim (result is some(:not_in_hand)) == (@turn is some(player) and not @holds(player, card))
+  claim if result is some(:already_joined(stretch)) { stretch == stretch_for(@board, card) }
 
   player = @turn else return :finished
   if not @holds(player, card) { return :not_in_hand }

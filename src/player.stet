@@ -8,3 +8,6 @@ pub table Player.opponent(self) -> Player {
   :x => :o
   :o => :x
 }
+
+// The claims about turns and scores all rely on this.
+pub proof fn opponent_is_the_other(player: Player) { claim player.opponent() != player }
