@@ -1,3 +1,5 @@
+import random
+
 // Lays a thread through the named pegs, starting from A, with X and O taking turns.
 fn threaded(pegs: PegCount, names: Str) -> Board {
   var board = Board.new(pegs), player = Player.x
@@ -127,6 +129,45 @@ test "triangles and their owners match a model, after every stretch" (
     layers.push(player)
     board.expect_model_agrees(layers)
   }
+}
+
+// The pegs that some card could take the thread on to.
+fn Board.free_pegs(self) -> List<Peg> {
+  List
+    .filled_by(@pegs - 3, at => ring.landing(@pegs, @tip, at + 1))
+    .filter(to => not @is_joined(Stretch { from: @tip, to }))
+}
+
+// Generated lists are mostly short, and it's a crowded board that has the smallest regions.
+test "a thread that goes on until it's stuck matches the model" (pegs: PegCount, seed: Int) {
+  var board = Board.new(pegs), layers = List<Player>(), rng = random.new(seed)
+  while rng.choice(board.free_pegs()) is some(to) {
+    player = Player.all[rng.below(2)]
+    board.pull_to(to, player)
+    layers.push(player)
+  }
+
+  board.expect_model_agrees(layers)
+}
+
+// Checks this thread and every way to go on with it, and returns how many of them are finished.
+fn Board.expect_all_agree(self, layers: [Player]) -> Int {
+  @expect_model_agrees(layers)
+  if @free_pegs().is_empty() {
+    expect @tip == 0
+    return 1
+  }
+
+  player = Player.all[layers.size % 2]
+  @free_pegs().sum(to => {
+    var next = copy self
+    next.pull_to(to, player)
+    next.expect_all_agree(layers + [player])
+  })
+}
+
+test "every thread that 7 pegs allow matches the model, and ends at the first peg" {
+  expect Board.new(7).expect_all_agree([]) == 5608
 }
 
 // Lays every diagonal in one unbroken thread. With a prime number of pegs, each skip makes a star
