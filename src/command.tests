@@ -2,6 +2,11 @@ expect parse(" 3 ") == :play(3)
 expect parse("-1") == :play(-1)
 expect parse("Regions") == :regions
 expect parse("") == :picture
+expect parse(each("picture", "p", "P", " \t")) == :picture
+expect parse(each("regions", "r", "R")) == :regions
+expect parse(each("hint", "HINT")) == :hint
+expect parse(each("help", "Help", "h", "?")) == :help
+expect parse(each("quit", "QUIT", "q")) == :quit
 expect parse(each("3 4", "3.0", "play", "99999999999999999999")) is none
 expect parse([0xff]) is none
 

@@ -1,6 +1,9 @@
 // These tests run the real main on a simulated machine.
 import server/scenarios { CommandResult, run_command }
+import ./command
 import ./computer
+import ./helpers { played }
+import ./report
 import ./ring
 
 fn with_game(scene: fn()) { scenarios.run(main, autostart: false, scene) }
@@ -39,6 +42,65 @@ test "two people take turns, and a mistake doesn't cost one" with scenarios {
       ask_o,
       "The star is left unfinished, at X 1, O 0.",
     ]
+  })
+}
+
+// All that a session prints after its heading.
+fn output(arguments: Str, input: Str) -> List<Text> {
+  run_command(arguments, input: input).stdout.lines()[2..].map(line => "{line}")
+}
+
+// What's shown before a person is asked for a card.
+fn turn_screen(position: game.Game, style: picture.Style) -> List<Text> {
+  player = position.turn else panic("the star isn't finished")
+  var lines: List<Text> = [""]
+  lines.append(picture.draw(position.board, style))
+  lines.push("")
+  lines.push("Score: {report.scoreboard(position.board)}. {report.hands(position)}")
+  lines.append(report.menu(position, player))
+  lines.push(if player == :x { ask_x } else { ask_o })
+  lines
+}
+
+test "each turn shows the board as it stands, and the cards of whoever is to play" with scenarios {
+  (flag, style) = each(("", picture.Style.braille), ("--ascii", picture.Style.ascii))
+  start = played(9, [1, 5, 6])
+  with_game(() => {
+    expect output("--seed 1 -o human {flag}", "5\n")
+      == turn_screen(start, style)
+        + ["X plays 5: A to G, crosses 0, cuts 0, claims 0: X 0, O 0"]
+        + turn_screen(start.after(5), style)
+        + ["The star is left unfinished, at X 0, O 0."]
+  })
+}
+
+test "a command prints its answer, and asks the same player again" with scenarios {
+  position = played(9, [1, 5, 6], [1, 1, 5, 4])
+  screen = turn_screen(position, :braille)
+  answers: List<(Text, List<Text>)> = [
+    ("picture", screen),
+    ("", screen),
+    ("regions", report.regions(position.board) + [ask_x]),
+    ("help", command.help.lines().map(line => "{line}") + [ask_x]),
+  ]
+
+  with_game(() => {
+    for (typed, answer) in answers {
+      expected = screen + answer + ["The star is left unfinished, at X 1, O 1."]
+      expect output("--seed 1", "1\n5\n{typed}\n").last_items(expected.size) == expected
+    }
+  })
+}
+
+test "a finished star is drawn above its summary, and quitting adds nothing" with scenarios {
+  board = played(7, [1, 4], [1, 1, 1, 2, 2, 1, 3, 3, 3, 4, 4, 4, 3, 3]).board
+  expected = picture.draw(board, :braille)
+    + [""]
+    + report.finished_star(board)
+    + ["Type regions, picture or quit."]
+  with_game(() => {
+    expect output("--seed 1 --pegs 7 -x easy -o easy", "quit\n").last_items(expected.size)
+      == expected
   })
 }
 
