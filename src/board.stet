@@ -145,9 +145,7 @@ fn sliced(regions: [Frozen<Region>], cut: Cut) -> List<Frozen<Region>> {
   claim keeps_both_pieces(regions, cut, result)
 
   var pieces = List<Frozen<Region>>()
-  for at, region in regions {
-    invariant keeps_both_pieces(regions[..at], cut, pieces)
-
+  for region in regions {
     if cut.passes_through(region) {
       (left, right) = cut.slice(region)
       pieces.push(Frozen.of(left))

@@ -65,6 +65,7 @@ pub fn choose(game: Game, depth: Size) -> Choice {
       outcome(game.after(earlier), player, depth - 1) <= best.lead
     }
 
+    // The cards come lowest first, and a later one has to do better to replace the best so far.
     invariant every lower in moves {
       if lower < best.card { outcome(game.after(lower), player, depth - 1) < best.lead }
     }

@@ -66,6 +66,8 @@ pub fn deal(pegs: PegCount, seed: Int) -> Game {
   claim every player: Player { result.board.score(player) == 0 }
 
   var holders = List.filled_by(ring.highest_card(pegs), at => Player.all[at % 2])
+
+  // The hands are even before the shuffle, which only reorders them.
   prove holders.count_of(:x) == holders.count_of(:o) by { cases pegs }
   var rng = random.new(seed)
   rng.shuffle(edit holders)
