@@ -51,6 +51,8 @@ test "a seed that someone wrote down still gives the same deal" {
   expect deal(9, 7).hand(:x) == [1, 3, 6]
   expect deal(11, 9999).hand(:x) == [3, 5, 6, 8]
   expect deal(13, 9999).hand(:x) == [3, 5, 7, 9, 10]
+  expect deal(13, 20_270_107).hand(:x) == [2, 3, 5, 6, 10]
+  expect deal(13, -5).hand(:x) == [1, 2, 7, 9, 10]
 }
 
 test "every game ends, with the thread back at the first peg" (pegs: PegCount, seed: Int) {
