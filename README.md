@@ -69,25 +69,40 @@ each region's shape, owner, share of the board and corners. A corner is a peg, o
 ## What's proved, and what's tested
 
 Proved, for every game:
+- Each player is dealt half the deck, and X starts from peg A on a bare board.
 - No pair of pegs is joined twice. The thread is unbroken, and skips as many pegs as the card says.
 - The test for whether two stretches cross says yes exactly when their four pegs alternate.
 - You can play any card that you hold whose pegs aren't joined yet, and no other. It passes to your
-  opponent, and the other cards stay where they are.
+  opponent, and the other cards stay where they are. A refused card changes nothing.
 - You only have the turn if you have a card to play, and only miss it if you have none. The game
-  isn't over while a card can be played.
-- Every triangle has an owner, and nothing else does. A fresh one goes to whoever made it, and a
-  stretch never raises the opponent's score.
-- The computer picks a legal card, and no other gives it a better lead at the end of its search,
-  against the best replies. That lead is by the scoreboard's own count.
+  isn't over while a card can be played, and it can't go on for ever.
+- Every triangle has an owner, and nothing else does. Your score is the number that you own.
+- A triangle stays on the board, and stays yours, until a stretch is found to pass through it. A
+  region that's sliced gives way to its two pieces, and each that's a triangle goes to whoever played
+  the card. The opponent is left with just their uncut triangles.
+- The computer's search ends, and picks a legal card. No other gives it a better lead at the end of
+  the search, against the best replies, and no lower card gives as good a one. That lead is by the
+  scoreboard's own count.
 - The winner is the player with more triangles.
 
-Checked on every stretch: it only makes a corner with a stretch whose pegs alternate with its own.
+Where the proofs stop:
+- They take the geometry as it comes. Which regions a stretch passes through, and the shapes of the
+  pieces, are only tested.
+- They cover calls that return. That the program never panics is only tested.
+- They end at the game's state and the computer's choice, and say nothing of what's read or printed.
+
+Checked on every stretch: it only meets the rim at a peg, and only makes a corner with a stretch whose
+pegs alternate with its own.
 
 Only tested:
-- Finding the regions that a stretch passes through, and the shapes that it leaves. The triangles
-  and their owners are compared with a separate model, and the number of regions with Euler's
-  formula.
+- The geometry. The triangles and their owners are compared with a separate model, and the number of
+  regions with Euler's formula, for every thread on 7 pegs and for random ones on the larger rings.
 - That alternating pegs match real crossing lines, and that rounding can't misplace a crossing. Both
   are tried for all the stretches on every ring.
-- That the deal is even, and that every game ends, with the thread back at A.
-- The picture, the areas, the options, and all that's read and printed.
+- That a game ends with the thread back at A.
+- That a seed repeats its deal, and that all the even deals turn up about equally often.
+- That each seat is played by whoever the options say, and that the levels look 1, 6 and 12 stretches
+  ahead, and a hint 6.
+- The picture, which is read back dot by dot and compared with the board.
+- The list of regions, where each row's shape and area are worked out again from its corners.
+- The options, the commands, the hints, and all else that's read and printed.

@@ -46,7 +46,7 @@ fn Duel.play(edit self, player: Player, card: Card) {
 fn Duel.play_computers(edit self) {
   claim if @game.turn is some(player) { @seat(player).depth is none }
 
-  // No card is ever played for a person.
+  // It does nothing if it's already a person's turn, and never takes back a stretch.
   claim if (old @game).turn is some(player) and (old self).seat(player).depth is none {
     identical(self, old self)
   }
