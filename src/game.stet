@@ -25,6 +25,15 @@ pub fn stretch_for(board: Board, card: Card) -> Stretch {
   Stretch { from: board.tip, to: ring.landing(board.pegs, board.tip, card) }
 }
 
+// Cards are refused by their stretch, so it has to be right even when it's never laid.
+pub proof fn stretch_follows_card(board: Board, card: Card) {
+  require card <= board.pegs - 3
+
+  spec stretch = stretch_for(board, card)
+  claim stretch.from == board.tip and stretch.to < board.pegs
+  claim ring.pegs_skipped(board.pegs, stretch.from, stretch.to) == card
+}
+
 fn is_open(board: Board, card: Card) -> Bool { not board.is_joined(stretch_for(board, card)) }
 
 fn can_move(board: Board, holders: [Player], player: Player) -> Bool {
