@@ -76,6 +76,7 @@ Proved, for every game:
   opponent, and the other cards stay where they are. A refused card changes nothing.
 - You only have the turn if you have a card to play, and only miss it if you have none. The game
   isn't over while a card can be played, and it can't go on for ever.
+- After your card, the computer answers if it's due to. If it isn't, nothing else is played.
 - Every triangle has an owner, and nothing else does. Your score is the number that you own.
 - A triangle stays on the board, and stays yours, until a stretch is found to pass through it. A
   region that's sliced gives way to its two pieces, and each that's a triangle goes to whoever played
@@ -90,6 +91,7 @@ Where the proofs stop:
   pieces, are only tested.
 - They cover calls that return. That the program never panics is only tested.
 - They end at the game's state and the computer's choice, and say nothing of what's read or printed.
+  That the computer plays the card that it chose, and stops when it's your turn, is only tested.
 
 Checked on every stretch: it only meets the rim at a peg, and only makes a corner with a stretch whose
 pegs alternate with its own.

@@ -42,15 +42,17 @@ fn Duel.play(edit self, player: Player, card: Card) {
   }
 }
 
+// Whether the next card of this game is the computer's to pick.
+spec fn Duel.is_computers_turn(self, game: Game) -> Bool {
+  game.turn is some(player) and @seat(player).depth is not none
+}
+
 // Plays until it's a person's turn, or the star is finished.
 fn Duel.play_computers(edit self) {
-  claim if @game.turn is some(player) { @seat(player).depth is none }
+  claim not @is_computers_turn(@game)
 
-  // It does nothing if it's already a person's turn, and never takes back a stretch.
-  claim if (old @game).turn is some(player) and (old self).seat(player).depth is none {
-    identical(self, old self)
-  }
-
+  // It does nothing unless it's the computer's turn, and never takes back a stretch.
+  claim if not (old self).is_computers_turn(old @game) { identical(self, old self) }
   claim (old @game).board.stretches.is_prefix_of(@game.board.stretches)
 
   while @game.turn is some(player) and @seat(player).depth is some(depth) {
@@ -94,6 +96,13 @@ fn Duel.try_card(edit self, card: Int) {
   // Any other is played, before whatever the computer answers.
   claim if (old @game).refusal(card) is none {
     (old @game).after(card).board.stretches.is_prefix_of(@game.board.stretches)
+  }
+
+  // The computer answers if it's due to, and otherwise that card is all that's played.
+  claim if (old @game).refusal(card) is none {
+    not (old self).is_computers_turn(@game)
+      and ((old self).is_computers_turn((old @game).after(card))
+        or identical(@game, (old @game).after(card)))
   }
 
   if @game.refusal(card) is some(reason) {
