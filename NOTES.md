@@ -2,6 +2,9 @@
 
 ## Open questions
 SPEC.md is a short brief. These are the answers that were chosen where it's silent.
+- **Should the picture show who owns every triangle?** It marks only those with room for a letter.
+  In a finished star that's about 85% of them on 7 pegs, 30% on 9, 3% on 11 and almost none on 13.
+  The score and `regions` have them all. Showing more would take color, or a larger picture.
 - **Which way does the thread go?** Always clockwise. The deck has one card for each skip that
   doesn't land beside the peg that it left, so a high card does the work of going backward.
 - **When is the star finished?** When neither player has a card to play. A player who alone has none
@@ -29,6 +32,6 @@ SPEC.md is a short brief. These are the answers that were chosen where it's sile
 - A refused card, or a line that isn't a command, doesn't cost the turn. A blank line shows the
   picture again, and commands can be in either case.
 - When cards are equally good, the computer plays the lowest. A hint looks 6 stretches ahead.
-- The picture never hides thread under a mark, so a very small triangle may have none.
+- The picture never hides thread under a mark, so a small or thin triangle may have none.
 - A finished star can still be looked at. `quit` or the end of the input exits with 0, finished or
   not, and a wrong option exits with 2.

@@ -64,7 +64,8 @@ stretches ahead. The ring has 7, 9, 11 or 13 pegs. Each game prints a seed that 
 
 Type a card's number to play it, or `picture`, `regions`, `hint`, `help` or `quit`. `regions` lists
 each region's shape, owner, share of the board and corners. A corner is a peg, or a crossing such as
-`AC/EB`.
+`AC/EB`. Use it to see who owns what on a crowded board, where most triangles are too small or thin
+for the picture to mark.
 
 ## What's proved, and what's tested
 

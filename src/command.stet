@@ -22,10 +22,10 @@ pub const help = """
   passes to your opponent. No pair of pegs is joined twice.
 
   Each stretch slices the regions that it crosses, and you claim every fresh
-  triangle, which the picture fills with your letter. A triangle needs three
-  sides of thread, and is lost once it's cut. Beside each card you'll see how
-  many stretches it crosses, how many triangles it cuts and claims, and the
-  score that it leaves.
+  triangle. The picture fills it with your letter if there's room. A triangle
+  needs three sides of thread, and is lost once it's cut. Beside each card
+  you'll see how many stretches it crosses, how many triangles it cuts and
+  claims, and the score that it leaves.
 
   If you have no card to play, you pass. When neither of you has one, the star
   is finished, and whoever has more triangles wins.

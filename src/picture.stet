@@ -50,7 +50,7 @@ fn Canvas.draw_thread(edit self, board: Board) {
   }
 }
 
-// Marks never hide the thread, so a very small triangle gets none.
+// Marks never hide the thread, so a small or thin triangle gets none.
 fn Canvas.mark_triangles(edit self, board: Board) {
   for region in board.regions {
     owner = region.owner else continue
