@@ -2,6 +2,10 @@
 
 ## Open questions
 SPEC.md is a short brief. These are the answers that were chosen where it's silent.
+- **Should the computer take a sure win over a bigger lead?** It doesn't, and nor does a hint, since
+  SPEC.md has it value a move by the region count. So it can pass up a card that wins at once, and
+  then lose. With `--seed 19`, type 4, 1, 2 and 1. O's 4 would finish the star 4 to 3 in its favor, but
+  it plays 1. Ranking a won star above any lead would stop that, and change rule 6.
 - **Should the picture show who owns every triangle?** It marks only those with room for a letter.
   In a finished star that's about 85% of them on 7 pegs, 30% on 9, 3% on 11 and almost none on 13.
   The score and `regions` have them all. Showing more would take color, or a larger picture.
@@ -26,6 +30,7 @@ SPEC.md is a short brief. These are the answers that were chosen where it's sile
 
 ## Other rules
 - The thread starts at peg A, and X plays first. Each player is dealt half the deck, face up.
+- Nothing makes up for going first. On 7 pegs, O can force a win from every deal.
 - The deck has one of each card, from 1 to three less than the number of pegs.
 - Cutting a triangle costs its owner the point, even if they cut it themselves.
 - Equal scores are a draw.
@@ -34,4 +39,4 @@ SPEC.md is a short brief. These are the answers that were chosen where it's sile
 - When cards are equally good, the computer plays the lowest. A hint looks 6 stretches ahead.
 - The picture never hides thread under a mark, so a small or thin triangle may have none.
 - A finished star can still be looked at. `quit` or the end of the input exits with 0, finished or
-  not, and a wrong option exits with 2.
+  not. Input that can't be read exits with 1, and a wrong option with 2.

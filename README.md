@@ -60,7 +60,9 @@ X, which card? (or regions, hint, help, quit)
     tmp/main -x easy -o hard --seed 7      # watch the computer play itself
 
 A seat (`-x`, `-o`) is `human`, or the computer at `easy`, `normal` or `hard`, which look 1, 6 and 12
-stretches ahead. The ring has 7, 9, 11 or 13 pegs. Each game prints a seed that repeats its deal.
+stretches ahead. It plays for the biggest lead that it can see, even over a narrower win that's
+certain, and so does a hint. The ring has 7, 9, 11 or 13 pegs. Each game prints a seed that repeats
+its deal on the same ring.
 
 Type a card's number to play it, or `picture`, `regions`, `hint`, `help` or `quit`. `regions` lists
 each region's shape, owner, share of the board and corners. A corner is a peg, or a crossing such as
