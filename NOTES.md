@@ -4,8 +4,8 @@
 SPEC.md is a short brief. These are the answers that were chosen where it's silent.
 - **Should the computer take a sure win over a bigger lead?** It doesn't, and nor does a hint, since
   SPEC.md has it value a move by the region count. So it can pass up a card that wins at once, and
-  then lose. With `--seed 19`, type 4, 1, 2 and 1. O's 4 would finish the star 4 to 3 in its favor, but
-  it plays 1. Ranking a won star above any lead would stop that, and change rule 6.
+  then lose. With `--seed 19`, type 4, 1, 2 and 1. O's 4 would finish the star 4 to 3 in its favor,
+  but it plays 1. Ranking a won star above any lead would stop that, and change rule 6.
 - **Should the picture show who owns every triangle?** It marks only those with room for a letter.
   In a finished star that's about 85% of them on 7 pegs, 30% on 9, 3% on 11 and almost none on 13.
   The score and `regions` have them all. Showing more would take color, or a larger picture.

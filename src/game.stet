@@ -77,7 +77,10 @@ pub fn deal(pegs: PegCount, seed: Int) -> Game {
   var holders = List.filled_by(ring.highest_card(pegs), at => Player.all[at % 2])
 
   // The hands are even before the shuffle, which only reorders them.
-  prove holders.count_of(:x) == holders.count_of(:o) by { cases pegs }
+  prove holders.count_of(:x) == holders.count_of(:o) by {
+    cases pegs  // There are only four rings, so each deck is simply counted.
+  }
+
   var rng = random.new(seed)
   rng.shuffle(edit holders)
   Game.new(pegs, holders)
