@@ -3,27 +3,36 @@ import ./game { Game }
 import ./player { Player }
 import ./ring { Card }
 
-// `lead` is how far ahead the player will be at the end of the search, if both sides play well.
-pub data Choice { card: Card, lead: Int }
+// How a player stands where a look ends. `margin` is the lead on a finished star, and 0 on an
+// unfinished one. It's compared first, so a win beats any lead, and any deficit beats a loss.
+pub data Outlook { margin: Int, lead: Int }
 
-// What the scoreboard will show as the player's lead after `depth` more stretches, or when the star
+Outlook is Ordered
+
+// Every real outlook lies strictly between these.
+const below_all = Outlook { margin: Int.min_value(), lead: 0 }
+const above_all = Outlook { margin: Int.max_value(), lead: 0 }
+
+// `outlook` is how the player will stand at the end of the search, if both sides play well.
+pub data Choice { card: Card, outlook: Outlook }
+
+// How the scoreboard will have the player standing after `depth` more stretches, or when the star
 // is finished, if each side picks the card that's best for it.
-spec fn outcome(game: Game, player: Player, depth: Int) -> Int {
+spec fn outcome(game: Game, player: Player, depth: Int) -> Outlook {
   decreases (depth, 1, 0)
-  claim -(1 << 56) <= result <= 1 << 56
+  claim below_all < result < above_all
 
-  if depth <= 0 or game.moves().is_empty() {
-    return game.board.score(player) - game.board.score(player.opponent())
-  }
-
+  lead = game.board.score(player) - game.board.score(player.opponent())
+  if game.moves().is_empty() { return Outlook { margin: lead, lead } }
+  if depth <= 0 { return Outlook { margin: 0, lead } }
   best_of_first(game, player, depth, game.moves().size)
 }
 
 // The same, when the side to move may only pick among its first `count` moves.
-spec fn best_of_first(game: Game, player: Player, depth: Int, count: Int) -> Int {
+spec fn best_of_first(game: Game, player: Player, depth: Int, count: Int) -> Outlook {
   require depth >= 1, 1 <= count <= game.moves().size
   decreases (depth, 0, count)
-  claim -(1 << 56) <= result <= 1 << 56
+  claim below_all < result < above_all
 
   last = outcome(game.after(game.moves()[count - 1]), player, depth - 1)
   if count == 1 { return last }
@@ -37,53 +46,53 @@ pub fn choose(game: Game, depth: Size) -> Choice {
   claim terminates
   claim game.refusal(result.card) is none
 
-  // The chosen card gives the lead that's promised, and no other card gives more.
+  // The chosen card gives the outlook that's promised, and no other card gives a better one.
   claim if game.turn is some(player) {
-    result.lead == outcome(game.after(result.card), player, depth - 1)
-      and every card in game.moves() { outcome(game.after(card), player, depth - 1) <= result.lead }
+    result.outlook == outcome(game.after(result.card), player, depth - 1)
+      and every card in game.moves() {
+        outcome(game.after(card), player, depth - 1) <= result.outlook
+      }
   }
 
-  // Every lower card gives less, so a tie goes to the lowest.
+  // Every lower card gives a worse one, so a tie goes to the lowest.
   claim if game.turn is some(player) {
     every card in game.moves() {
-      if card < result.card { outcome(game.after(card), player, depth - 1) < result.lead }
+      if card < result.card {
+        outcome(game.after(card), player, depth - 1) < result.outlook
+      }
     }
   }
 
   player = game.turn else panic("a card is only chosen before the star is finished")
   moves = game.moves()
-  var best = Choice { card: moves[0], lead: Int.min_value() }
+  var best = Choice { card: moves[0], outlook: below_all }
   for tried, card in moves {
-    invariant best.lead
-      == if tried == 0 {
-        Int.min_value()
-      } else {
-        outcome(game.after(best.card), player, depth - 1)
-      }
+    invariant best.outlook
+      == if tried == 0 { below_all } else { outcome(game.after(best.card), player, depth - 1) }
 
     invariant every earlier in moves[..tried] {
-      outcome(game.after(earlier), player, depth - 1) <= best.lead
+      outcome(game.after(earlier), player, depth - 1) <= best.outlook
     }
 
     // The cards come lowest first, and a later one has to do better to replace the best so far.
     invariant every lower in moves {
-      if lower < best.card { outcome(game.after(lower), player, depth - 1) < best.lead }
+      if lower < best.card { outcome(game.after(lower), player, depth - 1) < best.outlook }
     }
 
-    lead = search(game.after(card), player, depth - 1, best.lead, Int.max_value())
-    if lead > best.lead { best = Choice { card, lead } }
+    outlook = search(game.after(card), player, depth - 1, best.outlook, above_all)
+    if outlook > best.outlook { best = Choice { card, outlook } }
   }
 
   best
 }
 
-// Minimax with alpha-beta pruning, which returns the player's lead, held between the two bounds.
+// Minimax with alpha-beta pruning, which returns the player's outlook, held between the two bounds.
 // After a pass, one side moves twice in a row, so the sides can't just swap at each level.
-fn search(game: Game, player: Player, depth: Size, floor: Int, ceiling: Int) -> Int {
+fn search(game: Game, player: Player, depth: Size, floor: Outlook, ceiling: Outlook) -> Outlook {
   require floor <= ceiling
   claim result == max(floor, min(ceiling, outcome(game, player, depth)))
 
-  if depth == 0 or game.turn is none { return game.board.lead(player).clamp(floor, ceiling) }
+  if depth == 0 or game.turn is none { return max(floor, min(ceiling, appraise(game, player))) }
 
   is_own_turn = game.turn == player
   var best = if is_own_turn { floor } else { ceiling }
@@ -106,4 +115,9 @@ fn search(game: Game, player: Player, depth: Size, floor: Int, ceiling: Int) -> 
   }
 
   best
+}
+
+fn appraise(game: Game, player: Player) -> Outlook {
+  lead = game.board.lead(player)
+  Outlook { margin: if game.turn is none { lead } else { 0 }, lead }
 }

@@ -2,44 +2,69 @@ import random
 import ./helpers { played, wandered }
 import ./ring { PegCount }
 
+fn leading(lead: Int) -> Outlook { Outlook { margin: 0, lead } }
+fn won_by(margin: Int) -> Outlook { Outlook { margin, lead: margin } }
+fn lost_by(margin: Int) -> Outlook { Outlook { margin: -margin, lead: -margin } }
+
 test "one stretch ahead, it takes the most that it can" {
   // The thread runs A D G. Card 2 closes ADG, card 3 only crosses AD, and card 1 meets nothing.
-  expect choose(played(9, [1, 2, 3], [2, 2]), 1) == Choice { card: 2, lead: 1 }
+  expect choose(played(9, [1, 2, 3], [2, 2]), 1) == Choice { card: 2, outlook: leading(1) }
 }
 
 test "with nothing to gain, it plays its lowest card" {
-  expect choose(played(9, [2, 4, 6]), 1) == Choice { card: 2, lead: 0 }
+  expect choose(played(9, [2, 4, 6]), 1) == Choice { card: 2, outlook: leading(0) }
 }
 
 test "two stretches ahead, it sees that its triangle would be cut away" {
   game = played(9, [1, 2, 3], [2, 2])
-  expect choose(game.after(2), 1).lead == 2
+  expect choose(game.after(2), 1).outlook == leading(2)
   expect choose(game, 2).card != 2
 }
 
 test "a search to the end foretells the final scoreboard" (seed: Int) {
   var game = wandered(7, seed, [])
-  promised = choose(game, 14).lead
+  promised = choose(game, 14).outlook.lead
   while game.turn is not none { game = game.after(choose(game, 14).card) }
   expect game.board.score(:x) - game.board.score(:o) == promised
 }
 
-fn minimax(game: Game, player: Player, depth: Int) -> Int {
-  if depth == 0 or game.turn is none {
-    return game.board.score(player) - game.board.score(player.opponent())
-  }
-
-  leads = game.moves().map(card => minimax(game.after(card), player, depth - 1)).sorted()
-  if game.turn == player { leads[leads.size - 1] } else { leads[0] }
+test "it takes a narrow win over a bigger lead, even on the last stretch of its look" {
+  game = played(9, [4, 5, 6], [4, 1, 1, 2, 2, 2, 1, 1])
+  expect choose(game, each(1, 2, 6)) == Choice { card: 4, outlook: won_by(1) }
 }
 
-// The lowest of the cards that give the best lead, and that lead.
-fn plain_choice(game: Game, player: Player, depth: Int) -> Choice {
-  choices = game.moves().map(card => {
-    Choice { card, lead: minimax(game.after(card), player, depth - 1) }
-  })
+test "it would rather be behind than lose" {
+  game = played(7, [3, 4], [3, 3])
+  expect choose(game, 6) == Choice { card: 4, outlook: leading(-4) }
+  expect choose(game.after(3), 5).outlook.margin > 0
+}
 
-  choices.sorted_by(choice => (-choice.lead, choice.card))[0]
+// Ranks compare by their tier, and then by their number. Higher is better.
+fn rank(game: Game, player: Player) -> (Int, Int) {
+  (own, other) = (game.board.score(player), game.board.score(player.opponent()))
+  is_finished = game.moves().is_empty()
+  if is_finished and own > other { return (3, own - other) }
+  if is_finished and own < other { return (1, -(other - own)) }
+  (2, own - other)
+}
+
+fn minimax(game: Game, player: Player, depth: Int) -> (Int, Int) {
+  if depth == 0 or game.turn is none { return rank(game, player) }
+  ranks = game.moves().map(card => minimax(game.after(card), player, depth - 1)).sorted()
+  if game.turn == player { ranks[ranks.size - 1] } else { ranks[0] }
+}
+
+// The lowest of the cards that have the best rank, and what that rank stands for.
+fn plain_choice(game: Game, player: Player, depth: Int) -> Choice {
+  ranked = game.moves().map(card => (minimax(game.after(card), player, depth - 1), card))
+  ((tier, number), card) = ranked.sorted_by(((rank, card)) => (-rank.0, -rank.1, card))[0]
+  outlook = match tier {
+    3 => won_by(number)
+    2 => leading(number)
+    else => lost_by(-number)
+  }
+
+  Choice { card, outlook }
 }
 
 type Depth = Int where 1 <= it <= 3
@@ -52,7 +77,7 @@ test "it agrees with a search that prunes nothing" (
 ) {
   game = wandered(pegs, seed, choices)
   player = game.turn else return
-  expect choose(game, depth).lead == minimax(game, player, depth)
+  expect choose(game, depth).outlook.lead == minimax(game, player, depth).1
   expect choose(game, depth) == plain_choice(game, player, depth)
 }
 
@@ -61,6 +86,18 @@ test "it agrees with that search on every turn of a game, looking to the end" (s
   var game = wandered(7, seed, []), rng = random.new(seed)
   while game.turn is some(player) {
     expect choose(game, 14) == plain_choice(game, player, 14)
+    game = game.after(rng.choice(game.moves()) else panic("whoever has the turn has a card"))
+  }
+}
+
+// A shorter look has finished and unfinished stars to compare, which a look to the end never does.
+test "it agrees with that search on every turn of a game, looking part of the way" (seed: Int) {
+  var game = wandered(7, seed, []), rng = random.new(seed)
+  while game.turn is some(player) {
+    for depth in 1..=6 {
+      expect choose(game, depth) == plain_choice(game, player, depth)
+    }
+
     game = game.after(rng.choice(game.moves()) else panic("whoever has the turn has a card"))
   }
 }

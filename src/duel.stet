@@ -80,9 +80,9 @@ fn Duel.prompt(self) -> Text {
 fn Duel.hint(self) -> Text {
   player = @game.turn else return "There's nothing left to play."
   choice = computer.choose(@game, hint_depth)
-  standing = match choice.lead.sign() {
-    1 => "{choice.lead} ahead"
-    -1 => "{-choice.lead} behind"
+  standing = match choice.outlook.lead.sign() {
+    1 => "{choice.outlook.lead} ahead"
+    -1 => "{-choice.outlook.lead} behind"
     else => "level"
   }
 
