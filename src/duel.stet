@@ -1,7 +1,7 @@
 // Runs a game at the terminal, a line at a time.
 import io
 import ./command
-import ./computer
+import ./computer { Outlook }
 import ./game { Game }
 import ./picture { Style }
 import ./player { Player }
@@ -80,13 +80,25 @@ fn Duel.prompt(self) -> Text {
 fn Duel.hint(self) -> Text {
   player = @game.turn else return "There's nothing left to play."
   choice = computer.choose(@game, hint_depth)
-  standing = match choice.outlook.lead.sign() {
-    1 => "{choice.outlook.lead} ahead"
-    -1 => "{-choice.outlook.lead} behind"
+  "Try {choice.card}. {forecast(player, choice.outlook)}"
+}
+
+fn forecast(player: Player, outlook: Outlook) -> Text {
+  if outlook.margin > 0 {
+    return "It wins for {player.label} against any reply, by at least {outlook.margin}."
+  }
+
+  if outlook.margin < 0 {
+    return "Against the best replies, {player.label} loses whichever card is played."
+  }
+
+  standing = match outlook.lead.sign() {
+    1 => "{outlook.lead} ahead"
+    -1 => "{-outlook.lead} behind"
     else => "level"
   }
 
-  "Try {choice.card}. Looking up to {hint_depth} stretches on, it leaves {player.label} {standing}."
+  "Looking up to {hint_depth} stretches on, it leaves {player.label} {standing}."
 }
 
 fn Duel.try_card(edit self, card: Int) {

@@ -1,7 +1,7 @@
 // These tests run the real main on a simulated machine.
 import server/scenarios { CommandResult, run_command }
 import ./command
-import ./computer
+import ./computer { Outlook }
 import ./helpers { played }
 import ./report
 import ./ring
@@ -259,22 +259,65 @@ test "hard plays a whole game against itself" with scenarios {
   })
 }
 
+// The hints that two people on 7 pegs get, when they type these words, one to a line.
+fn hints_for(seed: Int, typed: Str) -> List<Text> {
+  lines = transcript("--pegs 7 --seed {seed} -x human -o human --ascii", typed.replace(" ", "\n"))
+  lines.filter(line => line.starts_with("Try"))
+}
+
+test "a hint avoids a certain loss" with scenarios {
+  with_game(() => {
+    expect hints_for(2, "3 3 hint")
+      == ["Try 4. Looking up to 6 stretches on, it leaves X 4 behind."]
+  })
+}
+
+test "a hint takes the wider of two wins, over a lead of 6" with scenarios {
+  with_game(() => {
+    expect hints_for(4, "3 1 2 4 4 hint")
+      == ["Try 4. It wins for O against any reply, by at least 4."]
+  })
+}
+
+test "a hint takes the narrower of two losses, and the lower of two equal wins" with scenarios {
+  with_game(() => {
+    expect hints_for(1, "1 3 3 3 hint 4 hint") == [
+      "Try 4. Against the best replies, X loses whichever card is played.",
+      "Try 2. It wins for O against any reply, by at least 2.",
+    ]
+  })
+}
+
+test "a hint takes a draw over being 5 behind" with scenarios {
+  with_game(() => {
+    expect hints_for(4, "3 4 4 4 4 hint")
+      == ["Try 3. Looking up to 6 stretches on, it leaves O level."]
+  })
+}
+
 test "each hint is the best card 6 stretches on, and says how its player will stand"
     with scenarios {
   var position = game.deal(9, 1), input = "", expected = List<Text>()
   while position.turn is some(player) {
     choice = computer.choose(position, 6)
-    standing = if choice.outlook.lead > 0 {
-      "{choice.outlook.lead} ahead"
-    } else if choice.outlook.lead < 0 {
-      "{choice.outlook.lead.abs()} behind"
+    Outlook { margin, lead } = choice.outlook
+    standing = if lead > 0 {
+      "{lead} ahead"
+    } else if lead < 0 {
+      "{lead.abs()} behind"
     } else {
       "level"
     }
 
-    expected.push(
-      "Try {choice.card}. Looking up to 6 stretches on, it leaves {player.label} {standing}."
-    )
+    words = if margin > 0 {
+      "It wins for {player.label} against any reply, by at least {margin}."
+    } else if margin < 0 {
+      "Against the best replies, {player.label} loses whichever card is played."
+    } else {
+      "Looking up to 6 stretches on, it leaves {player.label} {standing}."
+    }
+
+    expected.push("Try {choice.card}. {words}")
 
     // The players ignore the hints, so that the lead changes hands.
     card = position.moves()[0]
@@ -285,6 +328,8 @@ test "each hint is the best card 6 stretches on, and says how its player will st
   for ending in [" ahead.", " behind.", " level."] {
     expect expected.any(line => line.ends_with(ending))
   }
+
+  for verb in [" wins ", " loses "] { expect expected.any(line => line.contains(verb)) }
 
   with_game(() => {
     hints = transcript("--seed 1 -o human", input).filter(line => line.starts_with("Try"))
@@ -297,8 +342,8 @@ test "the last hints of a game foretell its final score" with scenarios {
     cards = "1 1 1 2 2 1 3 3 3 4 4 4 hint 3 hint 3".replace(" ", "\n")
     lines = transcript("--seed 1 --pegs 7 -o human", cards)
     expect lines.filter(line => line.starts_with("Try") or line.starts_with("Final")) == [
-      "Try 3. Looking up to 6 stretches on, it leaves X 2 behind.",
-      "Try 3. Looking up to 6 stretches on, it leaves O 2 ahead.",
+      "Try 3. Against the best replies, X loses whichever card is played.",
+      "Try 3. It wins for O against any reply, by at least 2.",
       "Final score: X 13, O 15. O wins.",
     ]
   })
