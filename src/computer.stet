@@ -1,4 +1,6 @@
 // The computer player. Both hands are open, so it can follow each card as it changes hands.
+part sure_wins
+
 import ./game { Game }
 import ./player { Player }
 import ./ring { Card }
