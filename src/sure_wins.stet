@@ -12,6 +12,9 @@ spec fn can_force_win(game: Game, player: Player, depth: Int, margin: Int) -> Bo
       and result == (outcome(game, player.opponent(), depth).margin <= -margin)
   }
 
+  // Looking further never loses sight of a win.
+  claim if depth >= 1 and can_force_win(game, player, depth - 1, margin) { result }
+
   if game.turn is none {
     return game.board.score(player) - game.board.score(player.opponent()) >= margin
   }
@@ -33,6 +36,8 @@ spec fn can_force_with_first(
     result == (best_of_first(game, player, depth, count).margin >= margin)
       and result == (best_of_first(game, player.opponent(), depth, count).margin <= -margin)
   }
+
+  claim if depth >= 2 and can_force_with_first(game, player, depth - 1, margin, count) { result }
 
   last = can_force_win(game.after(game.moves()[count - 1]), player, depth - 1, margin)
   if count == 1 { return last }
@@ -80,4 +85,30 @@ proof fn best_is_a_move(game: Game, player: Player, depth: Int, count: Int) {
   }
 
   if count > 1 { best_is_a_move(game, player, depth, count - 1) }
+}
+
+// A hint's promise is kept. The win stays sure after each card that's chosen for the player, and
+// after any reply. Every game ends, and on a finished star a sure win is the scoreboard's own.
+pub proof fn chosen_card_keeps_a_win(game: Game, player: Player, depth: Size, margin: Int) {
+  require game.turn == player, depth >= 1, margin >= 1
+  require can_force_win(game, player, depth, margin)
+  claim if choose(game, depth) returns choice {
+    if game.after(choice.card) returns next { can_force_win(next, player, depth, margin) }
+  }
+
+  takes_a_sure_win(game, player, depth, margin)
+}
+
+pub proof fn any_reply_keeps_a_win(
+  game: Game,
+  player: Player,
+  depth: Size,
+  margin: Int,
+  reply: Card,
+) {
+  require game.turn == player.opponent(), game.refusal(reply) is none, depth >= 1, margin >= 1
+  require can_force_win(game, player, depth, margin)
+  claim if game.after(reply) returns next { can_force_win(next, player, depth, margin) }
+
+  best_is_a_move(game, player, depth, game.moves().size)
 }
