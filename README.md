@@ -60,9 +60,10 @@ X, which card? (or regions, hint, help, quit)
     tmp/main -x easy -o hard --seed 7      # watch the computer play itself
 
 A seat (`-x`, `-o`) is `human`, or the computer at `easy`, `normal` or `hard`, which look 1, 6 and 12
-stretches ahead. It plays for the biggest lead that it can see, even over a narrower win that's
-certain, and so does a hint. The ring has 7, 9, 11 or 13 pegs. Each game prints a seed that repeats
-its deal on the same ring.
+stretches ahead. It takes the widest win that it can force within that look. Failing that, it plays
+for the biggest lead, and if every card loses, for the narrowest loss. A hint names the card that
+`normal` would play, and says if it's sure to win, or if every card loses. The ring has 7, 9, 11 or 13
+pegs. Each game prints a seed that repeats its deal on the same ring.
 
 Type a card's number to play it, or `picture`, `regions`, `hint`, `help` or `quit`. `regions` lists
 each region's shape, owner, share of the board and corners. A corner is a peg, or a crossing such as
@@ -84,9 +85,14 @@ Proved, for every game:
 - A triangle stays on the board, and stays yours, until a stretch is found to pass through it. A
   region that's sliced gives way to its two pieces, and each that's a triangle goes to whoever played
   the card. The opponent is left with just their uncut triangles.
-- The computer's search ends, and picks a legal card. No other gives it a better lead at the end of
-  the search, against the best replies, and no lower card gives as good a one. That lead is by the
-  scoreboard's own count.
+- The computer's search ends, and picks a legal card. No other ranks better at the end of the search,
+  against the best replies, and no lower card ranks as well. A won star ranks first, then an
+  unfinished one or a draw, and then a lost one, each by the lead in the scoreboard's own count.
+- If a win can be forced within its look, it picks a card that forces one, by as wide a margin as any.
+  It only picks a card that loses within its look if every card does.
+- The search reports a win just when one can be forced within its look, and a loss just when the
+  opponent can force one. Such a win stays sure, by at least that margin, after each card that the
+  search picks and after any reply, until the star is finished.
 - The winner is the player with more triangles.
 
 Where the proofs stop:
@@ -94,7 +100,8 @@ Where the proofs stop:
   pieces, are only tested.
 - They cover calls that return. That the program never panics is only tested.
 - They end at the game's state and the computer's choice, and say nothing of what's read or printed.
-  That the computer plays the card that it chose, and stops when it's your turn, is only tested.
+  That the computer plays the card that it chose, and stops when it's your turn, is only tested. So
+  is that a hint prints the search's card and margin.
 
 Checked on every stretch: it only meets the rim at a peg, and only makes a corner with a stretch whose
 pegs alternate with its own.
