@@ -15,6 +15,11 @@ None.
    into a loss that it can see when another card avoids that.
 9. When a hint says that a card wins, and I go on following the hints, I win by at least that much,
    whatever my opponent plays.
+10. After an undo or a load, the game is exactly what playing its cards from the deal gives: thread,
+    hands, turn and every triangle's owner. So a saved game resumes just as I left it.
+11. No file can get a card played that the rules would refuse.
+12. A save only replaces a file whose first line is a saved game's. One that fails leaves the old file
+    whole, and loading never changes a file.
 
 ## Other rules
 - A ring has 7, 9, 11 or 13 pegs. On an even ring three stretches could meet at one point.
@@ -39,5 +44,22 @@ None.
   card loses against the best replies.
 - The picture stays rough, and never hides thread under a mark. A triangle with no room for a letter
   has no mark, and `regions` gives its owner.
+- `moves`, `undo`, `review` and `save` work on a finished star too, and none costs a turn. Stretches
+  are numbered from 1, and a pass isn't one. A stretch is a person's if its seat is now `human`,
+  whoever played it.
+- `undo` goes back to just before a person's stretch: the latest, or the one whose number is given.
+  Any other whole number is refused as a stretch, even 0. A number too long to read isn't a command,
+  as with a card.
+- `review` lists each person's card that ranks below `hard`'s choice, as soon as it's found, with the
+  exact rank of both. A finished draw reads `level`.
+- A save holds the seats as they are now. Its name can be any path, and no folder is made for it.
+- A file's first line is judged the same way for replacing it as for loading it, so a game that came
+  by mail can be saved over. An empty file, a folder, a pipe or a device is never replaced.
+- A loaded file may have Windows line ends, a byte-order mark, extra spaces or tabs around any word,
+  and blank lines or no line end at its end. A blank line anywhere else is refused, and so is a word
+  in the wrong case. Its seats have to be valid even where `-x` or `-o` overrides them.
+- The saved cards stand, whatever the computer would choose now. A whole number that's no card of the
+  deck is refused like any other card that isn't in the hand, with its stretch.
 - A finished star can still be looked at. `quit` or the end of the input exits with 0, finished or
-  not. Input that can't be read exits with 1, and a wrong option with 2.
+  not. Input that can't be read, or a file that can't be loaded, exits with 1. A wrong option, such as
+  `--pegs` or `--seed` beside `--load`, exits with 2.
