@@ -1,6 +1,6 @@
 // What a player can type.
 
-pub type Command = play(Int) | picture | regions | hint | help | quit
+pub type Command = play(Int) | picture | regions | moves | hint | help | quit
 
 // Returns none for a line that isn't a command. A blank line asks for the picture again.
 pub fn parse(line: [u8]) -> Command? {
@@ -9,6 +9,7 @@ pub fn parse(line: [u8]) -> Command? {
   match word {
     "picture" | "p" | "" => :picture
     "regions" | "r" => :regions
+    "moves" => :moves
     "hint" => :hint
     "help" | "h" | "?" => :help
     "quit" | "q" => :quit
@@ -33,6 +34,7 @@ pub const help = """
     3        play a card, by its number
     picture  show the board and your cards again (or p, or a blank line)
     regions  list every region, with its owner, area and corners (or r)
+    moves    list the stretches so far, numbered from 1
     hint     ask what the computer would play
     help     show this (or h, or ?)
     quit     leave the game (or q)

@@ -4,6 +4,7 @@ expect parse("Regions") == :regions
 expect parse("") == :picture
 expect parse(each("picture", "p", "P", " \t")) == :picture
 expect parse(each("regions", "r", "R")) == :regions
+expect parse(each("moves", " Moves ")) == :moves
 expect parse(each("hint", "HINT")) == :hint
 expect parse(each("help", "Help", "h", "?")) == :help
 expect parse(each("quit", "QUIT", "q")) == :quit

@@ -3,6 +3,7 @@ import io
 import ./command
 import ./computer { Outlook }
 import ./game { Game }
+import ./history { History }
 import ./picture { Style }
 import ./player { Player }
 import ./report
@@ -18,7 +19,7 @@ pub table Seat | depth: Size? {
 
 const hint_depth = 6
 
-pub data Duel { game: Game, x: Seat, o: Seat, style: Style }
+pub data Duel { history: History, x: Seat, o: Seat, style: Style }
 
 fn Duel.seat(self, player: Player) -> Seat {
   match player {
@@ -32,12 +33,13 @@ fn print_lines(lines: [Text]) {
 }
 
 fn Duel.play(edit self, player: Player, card: Card) {
-  proved require @game.refusal(card) is none and @game.turn == player
-  claim identical(self, Duel { ..old self, game: (old @game).after(card) })
+  proved require @history.game.refusal(card) is none and @history.game.turn == player
+  claim identical(self, Duel { ..old self, history: @history })
+  claim identical(@history.game, (old @history.game).after(card))
 
-  Console.print("{player.label} plays {card}: {report.effect(@game, card)}")
-  @game = @game.after(card)
-  if @game.turn == player {
+  Console.print(report.play(@history.game, player, card))
+  @history.play(card)
+  if @history.game.turn == player {
     Console.print("{player.opponent().label} has no card to play, and passes.")
   }
 }
@@ -49,37 +51,37 @@ spec fn Duel.is_computers_turn(self, game: Game) -> Bool {
 
 // Plays until it's a person's turn, or the star is finished.
 fn Duel.play_computers(edit self) {
-  claim not @is_computers_turn(@game)
+  claim not @is_computers_turn(@history.game)
 
   // It does nothing unless it's the computer's turn, and never takes back a stretch.
-  claim if not (old self).is_computers_turn(old @game) { identical(self, old self) }
-  claim (old @game).board.stretches.is_prefix_of(@game.board.stretches)
+  claim if not (old self).is_computers_turn(old @history.game) { identical(self, old self) }
+  claim (old @history.game).board.stretches.is_prefix_of(@history.game.board.stretches)
 
-  while @game.turn is some(player) and @seat(player).depth is some(depth) {
-    @play(player, computer.choose(@game, depth).card)
+  while @history.game.turn is some(player) and @seat(player).depth is some(depth) {
+    @play(player, computer.choose(@history.game, depth).card)
   }
 }
 
 fn Duel.show(self) {
   Console.print("")
-  print_lines(picture.draw(@game.board, @style))
+  print_lines(picture.draw(@history.game.board, @style))
   Console.print("")
-  if @game.turn is some(player) {
-    Console.print("Score: {report.scoreboard(@game.board)}. {report.hands(@game)}")
-    print_lines(report.menu(@game, player))
+  if @history.game.turn is some(player) {
+    Console.print("Score: {report.scoreboard(@history.game.board)}. {report.hands(@history.game)}")
+    print_lines(report.menu(@history.game, player))
   } else {
-    print_lines(report.finished_star(@game.board))
+    print_lines(report.finished_star(@history.game.board))
   }
 }
 
 fn Duel.prompt(self) -> Text {
-  player = @game.turn else return "Type regions, picture or quit."
+  player = @history.game.turn else return "Type regions, picture or quit."
   "{player.label}, which card? (or regions, hint, help, quit)"
 }
 
-fn Duel.hint(self) -> Text {
-  player = @game.turn else return "There's nothing left to play."
-  choice = computer.choose(@game, hint_depth)
+fn hint(game: Game) -> Text {
+  player = game.turn else return "There's nothing left to play."
+  choice = computer.choose(game, hint_depth)
   "Try {choice.card}. {forecast(player, choice.outlook)}"
 }
 
@@ -103,26 +105,28 @@ fn forecast(player: Player, outlook: Outlook) -> Text {
 
 fn Duel.try_card(edit self, card: Int) {
   // A card that's refused costs nothing, not even the turn.
-  claim if (old @game).refusal(card) is not none { identical(@game, old @game) }
+  claim if (old @history.game).refusal(card) is not none {
+    identical(@history.game, old @history.game)
+  }
 
   // Any other is played, before whatever the computer answers.
-  claim if (old @game).refusal(card) is none {
-    (old @game).after(card).board.stretches.is_prefix_of(@game.board.stretches)
+  claim if (old @history.game).refusal(card) is none {
+    (old @history.game).after(card).board.stretches.is_prefix_of(@history.game.board.stretches)
   }
 
   // The computer answers if it's due to, and otherwise that card is all that's played.
-  claim if (old @game).refusal(card) is none {
-    not (old self).is_computers_turn(@game)
-      and ((old self).is_computers_turn((old @game).after(card))
-        or identical(@game, (old @game).after(card)))
+  claim if (old @history.game).refusal(card) is none {
+    not (old self).is_computers_turn(@history.game)
+      and ((old self).is_computers_turn((old @history.game).after(card))
+        or identical(@history.game, (old @history.game).after(card)))
   }
 
-  if @game.refusal(card) is some(reason) {
+  if @history.game.refusal(card) is some(reason) {
     Console.print("You can't play {card}: {report.refusal(reason)}.")
     return
   }
 
-  @play(@game.turn else panic("a finished game refuses every card"), card)
+  @play(@history.game.turn else panic("a finished game refuses every card"), card)
   @play_computers()
   @show()
 }
@@ -139,15 +143,16 @@ pub fn Duel.run(edit self) {
     match command.parse(line) {
       some(:play(card)) => @try_card(card)
       some(:picture) => @show()
-      some(:regions) => print_lines(report.regions(@game.board))
-      some(:hint) => Console.print(@hint())
+      some(:regions) => print_lines(report.regions(@history.game.board))
+      some(:moves) => print_lines(report.moves(@history.plays))
+      some(:hint) => Console.print(hint(@history.game))
       some(:help) => Console.print(command.help)
       some(:quit) => break
       none => Console.print("That isn't a card's number or a command. Type help to see them.")
     }
   }
 
-  if @game.turn is not none {
-    Console.print("The star is left unfinished, at {report.scoreboard(@game.board)}.")
+  if @history.game.turn is not none {
+    Console.print("The star is left unfinished, at {report.scoreboard(@history.game.board)}.")
   }
 }

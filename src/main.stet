@@ -1,6 +1,6 @@
 import cli
 import ./duel { Duel, Seat }
-import ./game
+import ./history { History }
 import ./ring { PegCount }
 import ./picture
 
@@ -22,7 +22,8 @@ fn main() -> u8 {
   Console.print("X is {options.x.name}, and O is {options.o.name}. Type help for the rules.")
 
   style = if options.ascii { picture.Style.ascii } else { picture.Style.braille }
-  var session = Duel { game: game.deal(options.pegs, seed), x: options.x, o: options.o, style }
+  history = History.new(options.pegs, seed)
+  var session = Duel { history, x: options.x, o: options.o, style }
   session.run()
   0
 }

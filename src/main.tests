@@ -2,6 +2,7 @@
 import server/scenarios { CommandResult, run_command }
 import ./command
 import ./computer { Outlook }
+import ./game
 import ./helpers { played }
 import ./report
 import ./ring
@@ -396,5 +397,41 @@ test "options" with scenarios {
     for pegs in [5, 8, 15] { expect run_command("--pegs {pegs}") == refused }
     expect run_command("-o nobody").exit_code == 2
     expect run_command("--ascii", input: "help\nregions\n").stdout.is_ascii()
+  })
+}
+
+fn is_prompt(line: Str) -> Bool {
+  line == ask_x or line == ask_o or line.ends_with("regions, picture or quit.")
+}
+
+// What a session prints in answer to each line of its input, without the prompts.
+fn answers(arguments: Str, input: Str) -> List<List<Text>> {
+  run = run_command(arguments, input: input)
+  expect (run.exit_code, run.stderr) == (0, "")
+  parts = run.stdout.lines().split_where(is_prompt).map(part => part.map(line => "{line}"))
+  copy parts[1..parts.size - 1]
+}
+
+test "moves lists each stretch, and doesn't cost the turn" with scenarios {
+  with_game(() => {
+    said = answers("--seed 19", "moves\n4\n1\nmoves\nmoves\n")
+    expect said[0] == ["No card has been played."]
+    expect said[3] == [
+      "   1  X plays 4: A to F, crosses 0, cuts 0, claims 0: X 0, O 0",
+      "   2  O plays 1: F to H, crosses 0, cuts 0, claims 0: X 0, O 0",
+      "   3  X plays 1: H to A, crosses 0, cuts 0, claims 1: X 1, O 0",
+      "   4  O plays 2: A to D, crosses 0, cuts 0, claims 0: X 1, O 0",
+    ]
+
+    expect said[4] == said[3]
+  })
+}
+
+test "moves repeats the words of a whole game, without its passes" (seed: u8) with scenarios {
+  with_game(() => {
+    options = "--pegs 7 --seed {seed} -x easy -o easy"
+    printed = transcript(options, "").filter(line => line.contains(" plays "))
+    expect answers(options, "moves\n")
+      == [List.filled_by(printed.size, at => "{"{at + 1}".pad_start(4)}  {printed[at]}")]
   })
 }

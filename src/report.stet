@@ -1,6 +1,7 @@
 // The words and numbers that the players read.
 import ./board { Board }
 import ./game { Game, Refusal, stretch_for }
+import ./history { Play }
 import ./player { Player }
 import ./region { Corner, Region }
 import ./ring { Card }
@@ -36,6 +37,21 @@ pub fn effect(game: Game, card: Card) -> Text {
 
 fn total_score(board: Board) -> Int { board.score(:x) + board.score(:o) }
 
+pub fn play(game: Game, player: Player, card: Card) -> Text {
+  proved require game.refusal(card) is none
+
+  "{player.label} plays {card}: {effect(game, card)}"
+}
+
+fn numbered(number: Int, text: Str) -> Text { "{"{number}".pad_start(4)}  {text}" }
+
+pub fn moves(plays: [Play]) -> List<Text> {
+  if plays.is_empty() { return ["No card has been played."] }
+  List.filled_by(plays.size, at => {
+    numbered(at + 1, play(plays[at].before, plays[at].player, plays[at].card))
+  })
+}
+
 pub fn refusal(reason: Refusal) -> Text {
   match reason {
     :finished => "the star is finished"
@@ -53,7 +69,7 @@ pub fn menu(game: Game, player: Player) -> List<Text> {
       none => effect(game, card)
     }
 
-    "{"{card}".pad_start(4)}  {text}"
+    numbered(card, text)
   })
 }
 
