@@ -1,15 +1,35 @@
 // What a player can type.
 
-pub type Command = play(Int) | picture | regions | moves | hint | help | quit
+pub type Command =
+  | play(Int)
+  | picture
+  | regions
+  | moves
+  | undo(Int?)  // the stretch to go back from, if one was named
+  | hint
+  | help
+  | quit
+
+const spaces = ascii_set(" \t")
 
 // Returns none for a line that isn't a command. A blank line asks for the picture again.
 pub fn parse(line: [u8]) -> Command? {
-  word = (try line.utf8()).trim().lower_ascii()
+  text = (try line.utf8()).trim()
+  gap = text.find_in(spaces) else text.size
+  (word, rest) = (text[..gap].lower_ascii(), text[gap..].trim())
+  if not rest.is_empty() {
+    return match word {
+      "undo" => :undo(try rest.to_int())
+      else => none
+    }
+  }
+
   if word.to_int() is some(card) { return :play(card) }
   match word {
     "picture" | "p" | "" => :picture
     "regions" | "r" => :regions
     "moves" => :moves
+    "undo" => :undo(none)
     "hint" => :hint
     "help" | "h" | "?" => :help
     "quit" | "q" => :quit
@@ -35,6 +55,8 @@ pub const help = """
     picture  show the board and your cards again (or p, or a blank line)
     regions  list every region, with its owner, area and corners (or r)
     moves    list the stretches so far, numbered from 1
+    undo     take back the latest stretch that's a person's, and all after it
+    undo 7   do the same from stretch 7, if it's a person's
     hint     ask what the computer would play
     help     show this (or h, or ?)
     quit     leave the game (or q)

@@ -3,7 +3,7 @@ import io
 import ./command
 import ./computer { Outlook }
 import ./game { Game }
-import ./history { History }
+import ./history { History, Play }
 import ./picture { Style }
 import ./player { Player }
 import ./report
@@ -27,6 +27,9 @@ fn Duel.seat(self, player: Player) -> Seat {
     :o => @o
   }
 }
+
+// It's the seat as it is now that counts, and not whoever picked the card.
+fn Duel.is_persons(self, play: Play) -> Bool { @seat(play.player) is :human }
 
 fn print_lines(lines: [Text]) {
   for line in lines { Console.print(line) }
@@ -131,6 +134,25 @@ fn Duel.try_card(edit self, card: Int) {
   @show()
 }
 
+fn Duel.undo_from(edit self, stretch: Int) {
+  count = @history.plays.size
+  if not (1 <= stretch <= count and @is_persons(@history.plays[stretch - 1])) {
+    Console.print("Stretch {stretch} isn't one that you can take back.")
+    return
+  }
+
+  @history.take_back(stretch)
+  Console.print("Took back {report.stretches(count - @history.plays.size)}.")
+  @show()
+}
+
+fn Duel.undo_latest(edit self) {
+  match @history.plays.find_last_where(play => @is_persons(play)) {
+    some(at) => @undo_from(at + 1)
+    none => Console.print("There's nothing to take back.")
+  }
+}
+
 // Goes on until the player quits or the input ends, so that a finished star can still be explored.
 pub fn Duel.run(edit self) {
   @play_computers()
@@ -145,6 +167,8 @@ pub fn Duel.run(edit self) {
       some(:picture) => @show()
       some(:regions) => print_lines(report.regions(@history.game.board))
       some(:moves) => print_lines(report.moves(@history.plays))
+      some(:undo(some(stretch))) => @undo_from(stretch)
+      some(:undo(none)) => @undo_latest()
       some(:hint) => Console.print(hint(@history.game))
       some(:help) => Console.print(command.help)
       some(:quit) => break

@@ -24,3 +24,11 @@ pub fn History.play(edit self, card: Card) {
   @plays.push(Play { before: @game, player, card })
   @game = @game.after(card)
 }
+
+// Takes back this stretch, counting from 1, and everything after it.
+pub fn History.take_back(edit self, stretch: Int) {
+  require 1 <= stretch <= @plays.size
+
+  @game = @plays[stretch - 1].before
+  @plays.truncate(stretch - 1)
+}

@@ -435,3 +435,60 @@ test "moves repeats the words of a whole game, without its passes" (seed: u8) wi
       == [List.filled_by(printed.size, at => "{"{at + 1}".pad_start(4)}  {printed[at]}")]
   })
 }
+
+// These words typed one to a line, with a space for each underscore.
+fn typing(words: Str) -> Text { "{words.replace(" ", "\n").replace("_", " ")}\n" }
+
+// The answer to an undo that leaves this position.
+fn took_back(count: Str, position: game.Game) -> List<Text> {
+  var lines = ["Took back {count}."] + turn_screen(position, :braille)
+  _ = lines.pop()
+  lines
+}
+
+test "undo takes back a person's card and the computer's answer, as far as the deal"
+    with scenarios {
+  with_game(() => {
+    said = answers("--seed 19", typing("undo 4 1 undo_2 undo_5 undo_0 UNDO undo_1 undo"))
+    expect said[0] == ["There's nothing to take back."]
+    expect said[3..] == [
+      ["Stretch 2 isn't one that you can take back."],
+      ["Stretch 5 isn't one that you can take back."],
+      ["Stretch 0 isn't one that you can take back."],
+      took_back("2 stretches", played(9, [4, 5, 6], [4, 1])),
+      took_back("2 stretches", played(9, [4, 5, 6])),
+      ["There's nothing to take back."],
+    ]
+  })
+}
+
+test "two people can take back either's card, even across a pass" with scenarios {
+  with_game(() => {
+    said = answers("--pegs 7 --seed 1 -o human", typing("1 1 1 2 2 1 3 undo undo_4 1 moves"))
+    expect said[7] == took_back("1 stretch", played(7, [1, 4], [1, 1, 1, 2, 2, 1]))
+    expect said[8] == took_back("3 stretches", played(7, [1, 4], [1, 1, 1]))
+    expect said[10] == [
+      "   1  X plays 1: A to C, crosses 0, cuts 0, claims 0: X 0, O 0",
+      "   2  O plays 1: C to E, crosses 0, cuts 0, claims 0: X 0, O 0",
+      "   3  X plays 1: E to G, crosses 0, cuts 0, claims 0: X 0, O 0",
+      "   4  O plays 1: G to B, crosses 1, cuts 0, claims 0: X 0, O 0",
+    ]
+  })
+}
+
+test "undo reopens a finished star, which the same card finishes again" with scenarios {
+  with_game(() => {
+    said = answers("--seed 19", typing("4 1 2 1 undo 1"))
+    expect said[3].has("Final score: X 3, O 4. O wins.")
+    expect said[4] == took_back("2 stretches", played(9, [4, 5, 6], [4, 1, 1, 2, 2, 2, 1]))
+    expect said[5] == said[3]
+  })
+}
+
+test "the computer's own cards can't be taken back" with scenarios {
+  seats = each("-x easy -o human", "-x easy -o easy")
+  with_game(() => {
+    expect answers("--pegs 7 --seed 2 {seats}", typing("undo undo_1"))
+      == [["There's nothing to take back."], ["Stretch 1 isn't one that you can take back."]]
+  })
+}

@@ -8,6 +8,8 @@ import ./ring { Card }
 
 pub fn scoreboard(board: Board) -> Text { "X {board.score(:x)}, O {board.score(:o)}" }
 
+pub fn stretches(count: Int) -> Text { count.with_noun("stretch", "stretches") }
+
 pub fn hands(game: Game) -> Text {
   Player.all
     .map(player => {
@@ -142,7 +144,7 @@ pub fn finished_star(board: Board) -> List<Text> {
   verdict = if winner(board) is some(player) { "{player.label} wins." } else { "It's a draw." }
   [
     "The star is finished: {route.join("")}",
-    "{board.stretches.size.with_noun("stretch", "stretches")}, {counted(crossings, "crossing")}.",
+    "{stretches(board.stretches.size)}, {counted(crossings, "crossing")}.",
     census(board),
     "Final score: {scoreboard(board)}. {verdict}",
   ]
