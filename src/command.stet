@@ -6,6 +6,7 @@ pub type Command =
   | regions
   | moves
   | undo(Int?)  // the stretch to go back from, if one was named
+  | review
   | hint
   | help
   | quit
@@ -30,6 +31,7 @@ pub fn parse(line: [u8]) -> Command? {
     "regions" | "r" => :regions
     "moves" => :moves
     "undo" => :undo(none)
+    "review" => :review
     "hint" => :hint
     "help" | "h" | "?" => :help
     "quit" | "q" => :quit
@@ -57,6 +59,7 @@ pub const help = """
     moves    list the stretches so far, numbered from 1
     undo     take back the latest stretch that's a person's, and all after it
     undo 7   do the same from stretch 7, if it's a person's
+    review   list each card of a person's that hard would have bettered
     hint     ask what the computer would play
     help     show this (or h, or ?)
     quit     leave the game (or q)

@@ -88,6 +88,23 @@ pub fn choose(game: Game, depth: Size) -> Choice {
   best
 }
 
+pub data Mistake { played: Choice, better: Choice }
+
+// Compares a card with the one that `choose` picks. Returns none if it's just as good.
+pub fn find_mistake(game: Game, card: Card, depth: Size) -> Mistake? {
+  proved require game.refusal(card) is none
+  require depth >= 1
+
+  player = game.turn else panic("a finished game refuses every card")
+  better = choose(game, depth)
+  if card == better.card { return none }
+
+  // `choose` only learns that the other cards are no better, so this one needs its own search.
+  outlook = search(game.after(card), player, depth - 1, below_all, better.outlook)
+  if outlook == better.outlook { return none }
+  Mistake { played: Choice { card, outlook }, better }
+}
+
 // Minimax with alpha-beta pruning, which returns the player's outlook, held between the two bounds.
 // After a pass, one side moves twice in a row, so the sides can't just swap at each level.
 fn search(game: Game, player: Player, depth: Size, floor: Outlook, ceiling: Outlook) -> Outlook {

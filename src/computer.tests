@@ -54,17 +54,19 @@ fn minimax(game: Game, player: Player, depth: Int) -> (Int, Int) {
   if game.turn == player { ranks[ranks.size - 1] } else { ranks[0] }
 }
 
-// The lowest of the cards that have the best rank, and what that rank stands for.
-fn plain_choice(game: Game, player: Player, depth: Int) -> Choice {
-  ranked = game.moves().map(card => (minimax(game.after(card), player, depth - 1), card))
-  ((tier, number), card) = ranked.sorted_by(((rank, card)) => (-rank.0, -rank.1, card))[0]
-  outlook = match tier {
+fn outlook_of(tier: Int, number: Int) -> Outlook {
+  match tier {
     3 => won_by(number)
     2 => leading(number)
     else => lost_by(-number)
   }
+}
 
-  Choice { card, outlook }
+// The lowest of the cards that have the best rank, and what that rank stands for.
+fn plain_choice(game: Game, player: Player, depth: Int) -> Choice {
+  ranked = game.moves().map(card => (minimax(game.after(card), player, depth - 1), card))
+  ((tier, number), card) = ranked.sorted_by(((rank, card)) => (-rank.0, -rank.1, card))[0]
+  Choice { card, outlook: outlook_of(tier, number) }
 }
 
 type Depth = Int where 1 <= it <= 3
@@ -96,6 +98,22 @@ test "it agrees with that search on every turn of a game, looking part of the wa
   while game.turn is some(player) {
     for depth in 1..=6 {
       expect choose(game, depth) == plain_choice(game, player, depth)
+    }
+
+    game = game.after(rng.choice(game.moves()) else panic("whoever has the turn has a card"))
+  }
+}
+
+test "a mistake is any card that ranks below the best, with the exact rank of both" (seed: Int) {
+  var game = wandered(7, seed, []), rng = random.new(seed)
+  depth = each(1, 4, 12)
+  while game.turn is some(player) {
+    better = plain_choice(game, player, depth)
+    for card in game.moves() {
+      (tier, number) = minimax(game.after(card), player, depth - 1)
+      played = Choice { card, outlook: outlook_of(tier, number) }
+      expect find_mistake(game, card, depth)
+        == if played.outlook == better.outlook { none } else { some(Mistake { played, better }) }
     }
 
     game = game.after(rng.choice(game.moves()) else panic("whoever has the turn has a card"))

@@ -97,13 +97,7 @@ fn forecast(player: Player, outlook: Outlook) -> Text {
     return "Against the best replies, {player.label} loses whichever card is played."
   }
 
-  standing = match outlook.lead.sign() {
-    1 => "{outlook.lead} ahead"
-    -1 => "{-outlook.lead} behind"
-    else => "level"
-  }
-
-  "Looking up to {hint_depth} stretches on, it leaves {player.label} {standing}."
+  "Looking up to {hint_depth} stretches on, it leaves {player.label} {report.rank(outlook)}."
 }
 
 fn Duel.try_card(edit self, card: Int) {
@@ -153,6 +147,20 @@ fn Duel.undo_latest(edit self) {
   }
 }
 
+fn Duel.review(self) {
+  depth = Seat.hard.depth else panic("hard is one of the computer's levels")
+  var has_found = false
+  for at, play in @history.plays {
+    if @is_persons(play) and computer.find_mistake(play.before, play.card, depth) is some(mistake) {
+      Console.print(report.mistake(at + 1, play.player, mistake))
+      _ = Stdout.flush()  // The next search may be long, and a pipe would hold the line back.
+      has_found = true
+    }
+  }
+
+  if not has_found { Console.print("No better card was found.") }
+}
+
 // Goes on until the player quits or the input ends, so that a finished star can still be explored.
 pub fn Duel.run(edit self) {
   @play_computers()
@@ -169,6 +177,7 @@ pub fn Duel.run(edit self) {
       some(:moves) => print_lines(report.moves(@history.plays))
       some(:undo(some(stretch))) => @undo_from(stretch)
       some(:undo(none)) => @undo_latest()
+      some(:review) => @review()
       some(:hint) => Console.print(hint(@history.game))
       some(:help) => Console.print(command.help)
       some(:quit) => break

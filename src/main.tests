@@ -492,3 +492,39 @@ test "the computer's own cards can't be taken back" with scenarios {
       == [["There's nothing to take back."], ["Stretch 1 isn't one that you can take back."]]
   })
 }
+
+test "review ranks a person's cards as hard would, and forgets those taken back" with scenarios {
+  with_game(() => {
+    said = answers("--seed 11", typing("review 1 4 5 3 1 5 review undo_12 1 review"))
+    expect said[0] == ["No better card was found."]
+    expect said[6].has("Final score: X 8, O 9. O wins.")
+    expect said[7] == [
+      "   3  X played 4 (6 behind), but 1 was better (3 behind).",
+      "   5  X played 5 (11 behind), but 1 was better (7 behind).",
+      "  12  X played 5 (loses by 1), but 1 was better (11 ahead).",
+    ]
+
+    expect said[8][0] == "Took back 2 stretches."
+    expect said[10] == said[7][..2]
+  })
+}
+
+test "review covers both people, and lists a narrower win" with scenarios {
+  with_game(() => {
+    typed = typing("1 1 1 2 2 1 3 undo review undo_4 1 review")
+    said = answers("--pegs 7 --seed 1 -o human", typed)
+    expect said[8] == ["   4  O played 2 (wins by 2), but 1 was better (wins by 4)."]
+    expect said[11] == ["No better card was found."]
+  })
+}
+
+test "review leaves out the computer's cards, however poor" with scenarios {
+  with_game(() => {
+    expect answers("--pegs 7 --seed 1 -x easy -o easy", "review\n")
+      == [["No better card was found."]]
+
+    // These are the same cards.
+    said = answers("--pegs 7 --seed 1 -o human", typing("1 1 1 2 2 1 3 3 3 4 4 4 3 3 review"))
+    expect said[14][0] == "   4  O played 2 (wins by 2), but 1 was better (wins by 4)."
+  })
+}

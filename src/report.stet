@@ -1,5 +1,6 @@
 // The words and numbers that the players read.
 import ./board { Board }
+import ./computer { Mistake, Outlook }
 import ./game { Game, Refusal, stretch_for }
 import ./history { Play }
 import ./player { Player }
@@ -52,6 +53,22 @@ pub fn moves(plays: [Play]) -> List<Text> {
   List.filled_by(plays.size, at => {
     numbered(at + 1, play(plays[at].before, plays[at].player, plays[at].card))
   })
+}
+
+pub fn rank(outlook: Outlook) -> Text {
+  if outlook.margin > 0 { return "wins by {outlook.margin}" }
+  if outlook.margin < 0 { return "loses by {-outlook.margin}" }
+  match outlook.lead.sign() {
+    1 => "{outlook.lead} ahead"
+    -1 => "{-outlook.lead} behind"
+    else => "level"
+  }
+}
+
+pub fn mistake(stretch: Int, player: Player, found: Mistake) -> Text {
+  played = "{player.label} played {found.played.card} ({rank(found.played.outlook)})"
+  better = "{found.better.card} was better ({rank(found.better.outlook)})"
+  numbered(stretch, "{played}, but {better}.")
 }
 
 pub fn refusal(reason: Refusal) -> Text {

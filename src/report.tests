@@ -15,6 +15,12 @@ test "the menu says what each card would do, or why it can't be played" {
 
 expect hands(played(7, [1, 2, 3, 4])) == "X holds 1 2 3 4. O holds no cards."
 
+expect rank(Outlook { margin: 2, lead: 2 }) == "wins by 2"
+expect rank(Outlook { margin: 0, lead: 2 }) == "2 ahead"
+expect rank(Outlook { margin: 0, lead: 0 }) == "level"
+expect rank(Outlook { margin: 0, lead: -2 }) == "2 behind"
+expect rank(Outlook { margin: -2, lead: -2 }) == "loses by 2"
+
 // An equilateral triangle covers 3 * sqrt(3) / (4 * pi) of its circle.
 test "the list gives each region's shape, owner, area and corners" {
   expect regions(played(9, [1, 2, 3], [2, 2, 2]).board) == [
