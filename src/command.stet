@@ -7,6 +7,7 @@ pub type Command =
   | moves
   | undo(Int?)  // the stretch to go back from, if one was named
   | review
+  | save(Text?)  // the file's name, if one was given
   | hint
   | help
   | quit
@@ -21,6 +22,7 @@ pub fn parse(line: [u8]) -> Command? {
   if not rest.is_empty() {
     return match word {
       "undo" => :undo(try rest.to_int())
+      "save" => :save("{rest}")
       else => none
     }
   }
@@ -32,6 +34,7 @@ pub fn parse(line: [u8]) -> Command? {
     "moves" => :moves
     "undo" => :undo(none)
     "review" => :review
+    "save" => :save(none)
     "hint" => :hint
     "help" | "h" | "?" => :help
     "quit" | "q" => :quit
@@ -53,14 +56,18 @@ pub const help = """
   If you have no card to play, you pass. When neither of you has one, the star
   is finished, and whoever has more triangles wins.
 
-    3        play a card, by its number
-    picture  show the board and your cards again (or p, or a blank line)
-    regions  list every region, with its owner, area and corners (or r)
-    moves    list the stretches so far, numbered from 1
-    undo     take back the latest stretch that's a person's, and all after it
-    undo 7   do the same from stretch 7, if it's a person's
-    review   list each card of a person's that hard would have bettered
-    hint     ask what the computer would play
-    help     show this (or h, or ?)
-    quit     leave the game (or q)
+    3          play a card, by its number
+    picture    show the board and your cards again (or p, or a blank line)
+    regions    list every region, with its owner, area and corners (or r)
+    moves      list the stretches so far, numbered from 1
+    undo       take back the latest stretch that's a person's, and all after it
+    undo 7     do the same from stretch 7, if it's a person's
+    review     list each card of a person's that hard would have bettered
+    save NAME  write the game to a new file, or over an earlier saved game
+    hint       ask what the computer would play
+    help       show this (or h, or ?)
+    quit       leave the game (or q)
+
+  A stretch is a person's if its seat is now human. Moves, undo, review and save
+  don't cost a turn, and also work on a finished star.
   """

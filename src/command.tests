@@ -10,6 +10,10 @@ expect parse(each("undo 7", " Undo \t 7 ")) == :undo(7)
 expect parse("undo -1") == :undo(-1)
 expect parse(each("undo7", "undo seven", "undo 7 8", "moves 7", "quit now")) is none
 expect parse(each("review", "Review")) == :review
+expect parse(each("save", "Save  ")) == :save(none)
+expect parse(each("save My  Game.txt", " SAVE \t My  Game.txt \r")) == :save("My  Game.txt")
+expect parse("save 7") == :save("7")
+expect parse("saved.txt") is none
 expect parse(each("hint", "HINT")) == :hint
 expect parse(each("help", "Help", "h", "?")) == :help
 expect parse(each("quit", "QUIT", "q")) == :quit

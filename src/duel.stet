@@ -5,17 +5,10 @@ import ./computer { Outlook }
 import ./game { Game }
 import ./history { History, Play }
 import ./picture { Style }
-import ./player { Player }
+import ./player { Player, Seat }
 import ./report
 import ./ring { Card }
-
-// `depth` is how many stretches the computer looks ahead.
-pub table Seat | depth: Size? {
-  human        | none
-  easy         | 1
-  normal       | 6
-  hard         | 12
-}
+import ./saved { SavedGame }
 
 const hint_depth = 6
 
@@ -78,7 +71,7 @@ fn Duel.show(self) {
 }
 
 fn Duel.prompt(self) -> Text {
-  player = @history.game.turn else return "Type regions, picture or quit."
+  player = @history.game.turn else return "Type review, undo, save, regions, picture or quit."
   "{player.label}, which card? (or regions, hint, help, quit)"
 }
 
@@ -161,6 +154,15 @@ fn Duel.review(self) {
   if not has_found { Console.print("No better card was found.") }
 }
 
+fn Duel.save(self, name: Str) {
+  SavedGame { history: @history, x: @x, o: @o }.write(name) catch _ {
+    Console.print("Can't save to {name}.")
+    return
+  }
+
+  Console.print("Saved {report.stretches(@history.plays.size)} to {name}.")
+}
+
 // Goes on until the player quits or the input ends, so that a finished star can still be explored.
 pub fn Duel.run(edit self) {
   @play_computers()
@@ -178,6 +180,8 @@ pub fn Duel.run(edit self) {
       some(:undo(some(stretch))) => @undo_from(stretch)
       some(:undo(none)) => @undo_latest()
       some(:review) => @review()
+      some(:save(some(name))) => @save(name)
+      some(:save(none)) => Console.print("Type save and a file's name.")
       some(:hint) => Console.print(hint(@history.game))
       some(:help) => Console.print(command.help)
       some(:quit) => break

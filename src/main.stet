@@ -1,6 +1,7 @@
 import cli
-import ./duel { Duel, Seat }
+import ./duel { Duel }
 import ./history { History }
+import ./player { Seat }
 import ./ring { PegCount }
 import ./picture
 

@@ -1,5 +1,5 @@
 // These tests run the real main on a simulated machine.
-import server/scenarios { CommandResult, run_command }
+import server/scenarios { CommandResult, read_file, run_command, write_file }
 import ./command
 import ./computer { Outlook }
 import ./game
@@ -20,6 +20,7 @@ fn transcript(arguments: Str, input: Str) -> List<Text> {
 
 const ask_x = "X, which card? (or regions, hint, help, quit)"
 const ask_o = "O, which card? (or regions, hint, help, quit)"
+const ask_finished = "Type review, undo, save, regions, picture or quit."
 
 test "two people take turns, and a mistake doesn't cost one" with scenarios {
   with_game(() => {
@@ -95,10 +96,7 @@ test "a command prints its answer, and asks the same player again" with scenario
 
 test "a finished star is drawn above its summary, and quitting adds nothing" with scenarios {
   board = played(7, [1, 4], [1, 1, 1, 2, 2, 1, 3, 3, 3, 4, 4, 4, 3, 3]).board
-  expected = picture.draw(board, :braille)
-    + [""]
-    + report.finished_star(board)
-    + ["Type regions, picture or quit."]
+  expected = picture.draw(board, :braille) + [""] + report.finished_star(board) + [ask_finished]
   with_game(() => {
     expect output("--seed 1 --pegs 7 -x easy -o easy", "quit\n").last_items(expected.size)
       == expected
@@ -130,14 +128,14 @@ test "a pass is announced, and a finished star can be explored but not played" w
 
     expect lines[19..24] == [
       "Final score: X 13, O 15. O wins.",
-      "Type regions, picture or quit.",
+      ask_finished,
       "You can't play 1: the star is finished.",
-      "Type regions, picture or quit.",
+      ask_finished,
       "There's nothing left to play.",
     ]
 
     expect lines.count(line => line.starts_with("triangle       O")) == 15
-    expect lines.last() == "Type regions, picture or quit."
+    expect lines.last() == ask_finished
   })
 }
 
@@ -197,7 +195,7 @@ test "normal takes a sure win over a bigger lead" with scenarios {
       "9 stretches, 6 crossings.",
       "16 regions: 7 triangles, 2 quadrilaterals, 7 rim pieces.",
       "Final score: X 3, O 4. O wins.",
-      "Type regions, picture or quit.",
+      ask_finished,
     ]
   })
 }
@@ -226,7 +224,7 @@ test "easy takes a win" with scenarios {
       "9 stretches, 13 crossings.",
       "23 regions: 9 triangles, 6 quadrilaterals, 1 pentagon, 7 rim pieces.",
       "Final score: X 5, O 4. X wins.",
-      "Type regions, picture or quit.",
+      ask_finished,
     ]
   })
 }
@@ -255,7 +253,7 @@ test "hard plays a whole game against itself" with scenarios {
       "14 stretches, 35 crossings.",
       "50 regions: 28 triangles, 7 quadrilaterals, 7 pentagons, 1 heptagon, 7 rim pieces.",
       "Final score: X 10, O 18. O wins.",
-      "Type regions, picture or quit.",
+      ask_finished,
     ]
   })
 }
@@ -400,9 +398,7 @@ test "options" with scenarios {
   })
 }
 
-fn is_prompt(line: Str) -> Bool {
-  line == ask_x or line == ask_o or line.ends_with("regions, picture or quit.")
-}
+fn is_prompt(line: Str) -> Bool { line == ask_x or line == ask_o or line == ask_finished }
 
 // What a session prints in answer to each line of its input, without the prompts.
 fn answers(arguments: Str, input: Str) -> List<List<Text>> {
@@ -526,5 +522,69 @@ test "review leaves out the computer's cards, however poor" with scenarios {
     // These are the same cards.
     said = answers("--pegs 7 --seed 1 -o human", typing("1 1 1 2 2 1 3 3 3 4 4 4 3 3 review"))
     expect said[14][0] == "   4  O played 2 (wins by 2), but 1 was better (wins by 4)."
+  })
+}
+
+const dealt_file = "Thread Around the Pegs\npegs 9\nseed 19\nx human\no normal\ncards\n"
+const played_file = "Thread Around the Pegs\npegs 9\nseed 19\nx human\no normal\ncards 4 1 1 2\n"
+
+test "save writes six lines, and the game goes on if it can't" with scenarios {
+  with_game(() => {
+    write_file("notes.txt", "Buy more thread.\n")
+    typed = typing("save save_notes.txt save_nowhere/game.txt save_My_Game.txt 4 1")
+    said = answers("--seed 19", "{typed}SAVE  My Game.txt \nundo 1\nsave new\n")
+    expect said[..4] == [
+      ["Type save and a file's name."],
+      ["Can't save to notes.txt."],
+      ["Can't save to nowhere/game.txt."],
+      ["Saved 0 stretches to My Game.txt."],
+    ]
+
+    expect said[6] == ["Saved 4 stretches to My Game.txt."]
+    expect read_file("My Game.txt") == played_file
+    expect read_file("new") == dealt_file
+    expect read_file("notes.txt") == "Buy more thread.\n"
+  })
+}
+
+test "save takes any path, and counts one stretch in the singular" with scenarios {
+  name = each("games/a.txt", "games/../a.txt", "/a.txt", "étoile")
+  with_game(() => {
+    write_file("games/other.txt", "")
+    expect answers("--seed 19 -o human", "4\nsave {name}\n")[1] == ["Saved 1 stretch to {name}."]
+  })
+}
+
+test "save replaces a file that starts with the title, even one that came by mail" with scenarios {
+  earlier = each(
+    played_file,
+    "Thread Around the Pegs",
+    "Thread Around the Pegs\r\npegs 8\r\n",
+    "\u{feff} Thread  Around the Pegs \n",
+  )
+
+  with_game(() => {
+    write_file("game.txt", earlier)
+    expect answers("--seed 19", "save game.txt\n") == [["Saved 0 stretches to game.txt."]]
+    expect read_file("game.txt") == dealt_file
+  })
+}
+
+test "save leaves any other file alone, and a folder" with scenarios {
+  other = each(
+    "",
+    "\n{played_file}",
+    "Thread Around the Pegs: 9 pegs, seed 19.\n",
+    "# Thread Around the Pegs\n",
+    "thread around the pegs\n",
+    "Thread Around\nthe Pegs\n",
+    "no line end ".repeat(1000),
+  )
+
+  with_game(() => {
+    write_file("games/other.txt", other)
+    expect answers("--seed 19", typing("save_games/other.txt save_games"))
+      == [["Can't save to games/other.txt."], ["Can't save to games."]]
+    expect read_file("games/other.txt") == other
   })
 }

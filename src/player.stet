@@ -11,3 +11,11 @@ pub table Player.opponent(self) -> Player {
 
 // The claims about turns and scores all rely on this.
 pub proof fn opponent_is_the_other(player: Player) { claim player.opponent() != player }
+
+// `depth` is how many stretches the computer looks ahead.
+pub table Seat | depth: Size? {
+  human        | none
+  easy         | 1
+  normal       | 6
+  hard         | 12
+}
