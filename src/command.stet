@@ -69,5 +69,6 @@ pub const help = """
     quit       leave the game (or q)
 
   A stretch is a person's if its seat is now human. Moves, undo, review and save
-  don't cost a turn, and also work on a finished star.
+  don't cost a turn, and also work on a finished star. To resume a saved game,
+  start the program with --load NAME, and add -x or -o to change a seat.
   """

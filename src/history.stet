@@ -1,5 +1,5 @@
 // A game together with every card that has been played since its deal.
-import ./game { Game, deal }
+import ./game { Game, Refusal, deal }
 import ./player { Player }
 import ./ring { Card, PegCount }
 
@@ -23,6 +23,22 @@ pub fn History.play(edit self, card: Card) {
   player = @game.turn else panic("a card is only played before the star is finished")
   @plays.push(Play { before: @game, player, card })
   @game = @game.after(card)
+}
+
+pub data RefusedCard { stretch: Int, card: Int, reason: Refusal }
+
+// Plays these cards from the deal, and fails at the first that the rules refuse.
+pub fn replay(pegs: PegCount, seed: Int, cards: [Int]) -> History {
+  var history = History.new(pegs, seed)
+  for at, card in cards {
+    if history.game.refusal(card) is some(reason) {
+      fail RefusedCard { stretch: at + 1, card, reason }
+    }
+
+    history.play(card)
+  }
+
+  history
 }
 
 // Takes back this stretch, counting from 1, and everything after it.

@@ -1,30 +1,46 @@
 import cli
+import io
+import system
 import ./duel { Duel }
 import ./history { History }
 import ./player { Seat }
 import ./ring { PegCount }
 import ./picture
+import ./report
+import ./saved { SavedGame }
 
 // Thread Around the Pegs: a string art duel. Type help in the game for the rules.
 data Options {
-  x: Seat = :human,    // who plays X, and goes first
-  o: Seat = :normal,   // who plays O
-  pegs: PegCount = 9,  // the size of the ring: 7, 9, 11 or 13
-  seed: Int?,          // repeat an earlier deal
-  ascii: Bool,         // draw with plain ASCII, in place of braille dots
-}
+  x: Seat?,         // who plays X, and goes first (human by default, or as saved)
+  o: Seat?,         // who plays O (normal by default, or as saved)
+  pegs: PegCount?,  // the size of the ring: 7, 9, 11 or 13 (9 by default)
+  seed: Int?,       // repeat an earlier deal
+  load: cli.File?,  // resume a saved game, with its own ring and seed
+  ascii: Bool,      // draw with plain ASCII, in place of braille dots
+} where load is none or (pegs is none and seed is none), "--pegs and --seed can't go with --load"
 
-Options is cli.Cli { x as "-x", o as "-o" }
+Options is cli.Cli { x as "-x", o as "-o", load as "--load NAME" }
 
 fn main() -> u8 {
   options = cli.read<Options>("pegs") catch e { return cli.report(e) }
-  seed = options.seed else Random.below(10_000)
-  Console.print("Thread Around the Pegs: {options.pegs} pegs, seed {seed}.")
-  Console.print("X is {options.x.name}, and O is {options.o.name}. Type help for the rules.")
+  start = if options.load is some(file) {
+    saved.load(file.path()) catch e {
+      return io.report(1, system.unquoted_line("pegs: can't load {file.text()}: {e.why}"))
+    }
+  } else {
+    history = History.new(options.pegs else 9, options.seed else Random.below(10_000))
+    SavedGame { history, x: :human, o: :normal }
+  }
+
+  (history, x, o) = (start.history, options.x else start.x, options.o else start.o)
+  Console.print("Thread Around the Pegs: {history.game.board.pegs} pegs, seed {history.seed}.")
+  Console.print("X is {x.name}, and O is {o.name}. Type help for the rules.")
+  if options.load is not none {
+    Console.print("Resumed after {report.stretches(history.plays.size)}.")
+  }
 
   style = if options.ascii { picture.Style.ascii } else { picture.Style.braille }
-  history = History.new(options.pegs, seed)
-  var session = Duel { history, x: options.x, o: options.o, style }
+  var session = Duel { history, x, o, style }
   session.run()
   0
 }

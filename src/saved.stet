@@ -1,8 +1,10 @@
 // A saved game's file, which people edit by hand and send by mail.
 import io
 import system
-import ./history { History }
+import ./history { History, RefusedCard }
 import ./player { Seat }
+import ./report
+import ./ring { PegCount }
 
 pub data SavedGame { history: History, x: Seat, o: Seat }
 
@@ -12,6 +14,11 @@ const title = "Thread Around the Pegs"
 const max_title_bytes = 4096
 
 pub type NotASavedGame {}
+
+// A line that's missing, or isn't what the format has in its place.
+data BadLine { number: Int, expected: Text }
+
+pub data CantLoad { why: Text }
 
 fn SavedGame.contents(self) -> Text {
   cards = @history.plays.map(play => " {play.card}").join("")
@@ -42,5 +49,59 @@ pub fn SavedGame.write(self, name: Str) {
     // A pipe or a device isn't even read, since that could wait for ever.
     some(stat) if stat.kind is :file and starts_with_title(path) => io.save(path, @contents())
     some(_) => fail NotASavedGame {}
+  }
+}
+
+// The words after the key, if the file has a line of this number that starts with it.
+fn values(lines: [Str], number: Int, key: Str) -> List<Str>? {
+  words = (try lines.get(number - 1)).words().list()
+  if words.first() != key { return none }
+  copy words[1..]
+}
+
+fn only_value(lines: [Str], number: Int, key: Str) -> Str? {
+  [value] = try values(lines, number, key) else return none
+  value
+}
+
+fn parse_pegs(word: Str?) -> PegCount? { PegCount.of(try word?.to_int()) }
+
+fn parse_seat(word: Str?) -> Seat? { Seat.from_name(try word) }
+
+fn parse_cards(words: List<Str>?) -> List<Int>? {
+  var cards = List<Int>()
+  for word in try words { cards.push(try word.to_int()) }
+  cards
+}
+
+fn parse(contents: Str) -> SavedGame {
+  lines = contents.lines()
+  if lines.is_empty() or not is_title(lines[0]) { fail BadLine { number: 1, expected: title } }
+  pegs = parse_pegs(only_value(lines, 2, "pegs"))
+    else fail BadLine { number: 2, expected: "pegs, and then 7, 9, 11 or 13" }
+  seed = only_value(lines, 3, "seed")?.to_int()
+    else fail BadLine { number: 3, expected: "seed, and then a whole number" }
+  x = parse_seat(only_value(lines, 4, "x"))
+    else fail BadLine { number: 4, expected: "x, and then human, easy, normal or hard" }
+  o = parse_seat(only_value(lines, 5, "o"))
+    else fail BadLine { number: 5, expected: "o, and then human, easy, normal or hard" }
+  cards = parse_cards(values(lines, 6, "cards"))
+    else fail BadLine { number: 6, expected: "cards, and then the number of each" }
+  for at in 6..lines.size {
+    if not lines[at].trim().is_empty() { fail BadLine { number: at + 1, expected: "blank" } }
+  }
+
+  SavedGame { history: history.replay(pegs, seed, cards), x, o }
+}
+
+pub fn load(path: Path) -> SavedGame {
+  parse(io.read_text(path)) catch e {
+    why = match e {
+      io.Error(unread) => "{unread.reason}"
+      BadLine(line) => "line {line.number} should be {line.expected}"
+      RefusedCard(refused) => "at stretch {refused.stretch}, {refused.card} can't be played: {report.refusal(refused.reason)}"
+    }
+
+    fail CantLoad { why }
   }
 }

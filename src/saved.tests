@@ -1,3 +1,4 @@
+import random
 import system { FakeDisk }
 
 with Fs, Disk, FileInfo, FileControl = FakeDisk.new()
@@ -22,4 +23,76 @@ test "a power cut leaves the old game or the new one, and the new one if it was 
 
   left = io.read_text("game")
   expect left == dealt(2).contents() or (not is_saved and left == dealt(1).contents())
+}
+
+test "any game reads back just as it was saved" (pegs: PegCount, seed: Int, x: Seat, o: Seat) {
+  var history = History.new(pegs, seed), rng = random.new(seed)
+  for _ in 0..rng.below(70) {
+    if rng.choice(history.game.moves()) is some(card) { history.play(card) }
+  }
+
+  game = SavedGame { history, x, o }
+  game.write("game")
+  expect load("game") == game
+}
+
+const plain = "Thread Around the Pegs\npegs 9\nseed 19\nx human\no normal\ncards 4 1 1 2\n"
+
+test "line ends, extra spaces and blank lines at the end make no difference" {
+  loose = (plain.trim() + each("", "\n", "\n\n \n\t"))
+    .replace(" ", each(" ", " \t "))
+    .replace("\n", each("\n", "\r\n", " \r\n  "))
+  expect parse(each("", " ", "\u{feff}") + loose).contents() == plain
+}
+
+test "anything but those six lines, in order and with valid values, is refused" {
+  (right, wrong, number) = each(
+    ("Thread", "\nThread", 1),
+    ("Pegs", "Pegs too", 1),
+    ("pegs 9", "pegs 15", 2),
+    ("pegs 9", "pegs9", 2),
+    ("pegs 9", "pegs 9 9", 2),
+    ("pegs 9\nseed 19", "seed 19\npegs 9", 2),
+    ("seed 19", "\nseed 19", 3),
+    ("seed 19", "seed", 3),
+    ("seed 19", "seed 99999999999999999999", 3),
+    ("x human", "x Human", 4),
+    ("x human\no normal", "o normal\nx human", 4),
+    ("o normal", "o nobody", 5),
+    ("cards 4 1 1 2\n", "", 6),
+    ("cards 4 1", "cards 4, 1", 6),
+    ("cards", "card", 6),
+    ("1 2\n", "\n1 2\n", 7),
+    ("1 2\n", "1 2\n\ncards 2\n", 8),
+  )
+
+  _ = parse(plain.replace(right, wrong)) catch BadLine(line) {
+    expect line.number == number
+    return
+  }
+
+  expect false
+}
+
+expect parse("") fails BadLine { number: 1, .. }
+
+test "a number that's no card is refused as one that isn't in the hand" {
+  card = each(-1, 0, 7, 11, 257, Int.min_value(), Int.max_value())
+  expect parse(plain.replace("1 2\n", "{card} 2\n")) fails RefusedCard {
+    stretch: 3,
+    card,
+    reason: :not_in_hand,
+  }
+}
+
+expect parse(plain.replace("1 2\n", "1 2 2 2 1 1 4 1\n")) fails RefusedCard {
+  stretch: 10,
+  card: 1,
+  reason: :finished,
+}
+
+test "a damaged file is refused, or gives a game that saves and reads back" (at: u8, piece: Text) {
+  cut = Int(at) % plain.size
+  game = parse("{plain[..cut]}{piece}{plain[cut + 1..]}") catch _ { return }
+  expect parse(game.contents()) == game
 }
