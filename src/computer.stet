@@ -95,6 +95,22 @@ pub fn find_mistake(game: Game, card: Card, depth: Size) -> Mistake? {
   proved require game.refusal(card) is none
   require depth >= 1
 
+  // It finds one just when some other card ranks higher.
+  claim if game.turn is some(player) {
+    (result is none) == every other in game.moves() {
+      outcome(game.after(other), player, depth - 1) <= outcome(game.after(card), player, depth - 1)
+    }
+  }
+
+  // The better card is the computer's own, and both outlooks are exact.
+  claim if game.turn is some(player) and result is some(mistake) {
+    mistake.better == choose(game, depth)
+      and mistake.better.outlook == outcome(game.after(mistake.better.card), player, depth - 1)
+      and mistake.played.card == card
+      and mistake.played.outlook == outcome(game.after(card), player, depth - 1)
+      and mistake.played.outlook < mistake.better.outlook
+  }
+
   player = game.turn else panic("a finished game refuses every card")
   better = choose(game, depth)
   if card == better.card { return none }

@@ -3,7 +3,7 @@ import io
 import ./command
 import ./computer { Outlook }
 import ./game { Game }
-import ./history { History, Play }
+import ./history { History, Play, cards_of }
 import ./picture { Style }
 import ./player { Player, Seat }
 import ./report
@@ -32,6 +32,8 @@ fn Duel.play(edit self, player: Player, card: Card) {
   proved require @history.game.refusal(card) is none and @history.game.turn == player
   claim identical(self, Duel { ..old self, history: @history })
   claim identical(@history.game, (old @history.game).after(card))
+  claim @history.seed == old @history.seed
+  claim cards_of(@history.plays) == cards_of(old @history.plays) + [Int(card)]
 
   Console.print(report.play(@history.game, player, card))
   @history.play(card)
@@ -95,9 +97,7 @@ fn forecast(player: Player, outlook: Outlook) -> Text {
 
 fn Duel.try_card(edit self, card: Int) {
   // A card that's refused costs nothing, not even the turn.
-  claim if (old @history.game).refusal(card) is not none {
-    identical(@history.game, old @history.game)
-  }
+  claim if (old @history.game).refusal(card) is not none { identical(@history, old @history) }
 
   // Any other is played, before whatever the computer answers.
   claim if (old @history.game).refusal(card) is none {
@@ -121,7 +121,32 @@ fn Duel.try_card(edit self, card: Int) {
   @show()
 }
 
+// Whether this stretch has been played, by a seat that's now a person's.
+spec fn Duel.may_take_back(self, stretch: Int) -> Bool {
+  1 <= stretch <= @history.plays.size and @seat(@history.plays[stretch - 1].player).depth is none
+}
+
+// Whether this is the earlier duel, without that stretch and those after it.
+spec fn Duel.is_taken_back(self, earlier: Duel, stretch: Int) -> Bool {
+  1 <= stretch <= earlier.history.plays.size
+    and identical(self, Duel { ..earlier, history: @history })
+    and @history.seed == earlier.history.seed
+    and @history.game.board.pegs == earlier.history.game.board.pegs
+    and identical(@history.plays, earlier.history.plays[..stretch - 1])
+}
+
 fn Duel.undo_from(edit self, stretch: Int) {
+  claim if (old self).may_take_back(stretch) {
+    @is_taken_back(old self, stretch)
+  } else {
+    identical(self, old self)
+  }
+
+  // It leaves a person to play, so the computer needn't be asked.
+  claim if (old self).may_take_back(stretch) {
+    @history.game.turn is not none and not @is_computers_turn(@history.game)
+  }
+
   count = @history.plays.size
   if not (1 <= stretch <= count and @is_persons(@history.plays[stretch - 1])) {
     Console.print("Stretch {stretch} isn't one that you can take back.")
@@ -134,6 +159,15 @@ fn Duel.undo_from(edit self, stretch: Int) {
 }
 
 fn Duel.undo_latest(edit self) {
+  spec count = old @history.plays.size
+  claim if every stretch in 1..=count { not (old self).may_take_back(stretch) } {
+    identical(self, old self)
+  } else {
+    (old self).may_take_back(@history.plays.size + 1)
+      and @is_taken_back(old self, @history.plays.size + 1)
+      and every later in @history.plays.size + 2..=count { not (old self).may_take_back(later) }
+  }
+
   match @history.plays.find_last_where(play => @is_persons(play)) {
     some(at) => @undo_from(at + 1)
     none => Console.print("There's nothing to take back.")

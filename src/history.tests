@@ -1,7 +1,7 @@
 import random
 
 // What playing these cards from the deal gives, with no history kept.
-fn from_the_deal(pegs: PegCount, seed: Int, cards: [Card]) -> Game {
+fn played_again(pegs: PegCount, seed: Int, cards: [Card]) -> Game {
   var position = deal(pegs, seed)
   for card in cards {
     if position.refusal(card) is not none { panic("a card was kept that can't be played") }
@@ -27,6 +27,6 @@ test "after any cards and undos, the game is what the cards that are left give" 
     }
 
     expect history.plays.map(play => play.card) == cards
-    expect history.game == from_the_deal(pegs, seed, cards)
+    expect history.game == played_again(pegs, seed, cards)
   }
 }

@@ -42,6 +42,9 @@ fn starts_with_title(path: Path) -> Bool {
 
 // Makes a new file, or replaces an earlier saved game.
 pub fn SavedGame.write(self, name: Str) {
+  claim before io.save(replaced, _, _) { last starts_with_title(replaced) returned true }
+  claim never uses files except [files.read, io.save, io.save_new]
+
   path = system.any_path(name)  // The player typed it, so it's theirs to choose.
   match io.stat(path) {
     none => io.save_new(path, @contents())
@@ -95,6 +98,8 @@ fn parse(contents: Str) -> SavedGame {
 }
 
 pub fn load(path: Path) -> SavedGame {
+  claim never uses files except [files.read]
+
   parse(io.read_text(path)) catch e {
     why = match e {
       io.Error(unread) => "{unread.reason}"
