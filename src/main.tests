@@ -1,5 +1,5 @@
 // These tests run the real main on a simulated machine.
-import server/scenarios { CommandResult, read_file, run_command, write_file }
+import server/scenarios { CommandResult, check_concurrent, read_file, run_command, write_file }
 import ./command
 import ./computer { Outlook }
 import ./game
@@ -693,5 +693,21 @@ test "a ring or a seed beside --load is a wrong option, even the file's own" wit
       exit_code: 2,
       stderr: "pegs: --pegs and --seed can't go with --load (see --help)\n",
     }
+  })
+}
+
+test "two games can save to one name at once" with scenarios {
+  is_new = each(false, true)
+  with_game(() => {
+    if not is_new { write_file("game.txt", played_file) }
+    typed = "save game.txt\n"
+    check_concurrent("--seed 1", "--seed 2", first_input: typed, second_input: typed)
+  })
+}
+
+test "a game that's loaded during a save is the old one or the new" with scenarios {
+  with_game(() => {
+    write_file("game.txt", played_file)
+    check_concurrent("--seed 1", "--load game.txt", first_input: "save game.txt\n")
   })
 }

@@ -36,22 +36,24 @@ fn SavedGame.contents(self) -> Text {
 fn is_title(line: Str) -> Bool { line.words().list().join(" ") == title }
 
 fn starts_with_title(path: Path) -> Bool {
+  // A pipe or a device isn't even read, since that could wait for ever.
+  if io.stat(path)?.kind != :file { return false }
+
   var reader = io.reader(path)
   reader.read_line(max_title_bytes) is some(line) and is_title(line.utf8_lossy())
 }
 
 // Makes a new file, or replaces an earlier saved game.
 pub fn SavedGame.write(self, name: Str) {
-  claim before io.save(replaced, _, _) { last starts_with_title(replaced) returned true }
-  claim never uses files except [files.read, io.save, io.save_new]
+  claim before io.update(path: replaced) { last starts_with_title(replaced) returned true }
+  claim never uses files except [files.read, io.save_new, io.update]
 
   path = system.any_path(name)  // The player typed it, so it's theirs to choose.
-  match io.stat(path) {
-    none => io.save_new(path, @contents())
+  io.save_new(path, @contents()) catch io.Error { reason: :exists, .. } {
+    if not starts_with_title(path) { fail NotASavedGame {} }
 
-    // A pipe or a device isn't even read, since that could wait for ever.
-    some(stat) if stat.kind is :file and starts_with_title(path) => io.save(path, @contents())
-    some(_) => fail NotASavedGame {}
+    // `io.save` would give up if it met another game's `save_new`, but this waits its turn.
+    io.update(path, _ => @contents().into_bytes())
   }
 }
 
@@ -104,7 +106,8 @@ pub fn load(path: Path) -> SavedGame {
     why = match e {
       io.Error(unread) => "{unread.reason}"
       BadLine(line) => "line {line.number} should be {line.expected}"
-      RefusedCard(refused) => "at stretch {refused.stretch}, {refused.card} can't be played: {report.refusal(refused.reason)}"
+      RefusedCard { stretch, card, reason } =>
+        "at stretch {stretch}, {card} can't be played: {report.refusal(reason)}"
     }
 
     fail CantLoad { why }
