@@ -54,7 +54,9 @@ None.
   exact rank of both. A finished draw reads `level`.
 - A save holds the seats as they are now. Its name can be any path, and no folder is made for it.
 - A file's first line is judged the same way for replacing it as for loading it, so a game that came
-  by mail can be saved over. An empty file, a folder, a pipe or a device is never replaced.
+  by mail can be saved over. An empty file, a folder, a pipe or a device is never replaced, nor is a
+  file whose first line runs past 4,096 bytes.
+- Games that save to one name at once take turns, and the last one stays.
 - A loaded file may have Windows line ends, a byte-order mark, extra spaces or tabs around any word,
   and blank lines or no line end at its end. A blank line anywhere else is refused, and so is a word
   in the wrong case. Its seats have to be valid even where `-x` or `-o` overrides them.

@@ -58,6 +58,7 @@ X, which card? (or regions, hint, help, quit)
     tmp/main -o hard --pegs 11             # a longer and harder game
     tmp/main -o human --ascii              # two people, with no braille dots in the picture
     tmp/main -x easy -o hard --seed 7      # watch the computer play itself
+    tmp/main --load game.txt               # resume a saved game
 
 A seat (`-x`, `-o`) is `human`, or the computer at `easy`, `normal` or `hard`, which look 1, 6 and 12
 stretches ahead. It takes the widest win that it can force within that look. Failing that, it plays
@@ -69,6 +70,38 @@ Type a card's number to play it, or `picture`, `regions`, `hint`, `help` or `qui
 each region's shape, owner, share of the board and corners. A corner is a peg, or a crossing such as
 `AC/EB`. Use it to see who owns what on a crowded board, where most triangles are too small or thin
 for the picture to mark.
+
+## Taking back, reviewing and saving
+
+These commands don't cost a turn, and also work on a finished star. Stretches are numbered from 1,
+and a pass isn't one. A stretch is a person's if its seat is now `human`.
+
+- `moves` lists each stretch, in the words that were printed when it was played.
+- `undo` takes back the latest stretch that's a person's, and everything after it. `undo 7` does the
+  same from stretch 7, if that's a person's. You can repeat it, right back to the deal.
+- `review` ranks the card of each person's stretch as `hard` would have then, and lists those that
+  rank below `hard`'s choice, each as soon as it's found. A rank is `wins by 2`, `2 ahead`, `level`,
+  `2 behind` or `loses by 2`. It takes a little longer than `hard` would over those turns, which can
+  be half a minute on 13 pegs.
+
+       12  X played 5 (loses by 1), but 1 was better (11 ahead).
+
+- `save NAME` writes the game to that file. It only replaces a file whose first line is the one
+  below. If it won't or can't write, it says so, any old file stays whole, and the game goes on.
+
+      Thread Around the Pegs
+      pegs 9
+      seed 19
+      x human
+      o normal
+      cards 4 1 1 2
+
+`--load NAME` resumes a saved game, and never changes the file. `-x` and `-o` override the saved
+seats, but `--pegs` and `--seed` can't go with it. The saved cards stand, whatever the computer would
+choose now, and `moves`, `undo` and `review` reach back to the deal. You can edit the file or get it
+by mail, since Windows line ends, extra spaces and blank lines at the end make no difference. If it
+can't be read, isn't those six lines or has a card that can't be played, the program says why, with
+the line or the stretch, and exits with 1.
 
 ## What's proved, and what's tested
 
@@ -94,6 +127,15 @@ Proved, for every game:
   opponent can force one. Such a win stays sure, by at least that margin, after each card that the
   search picks and after any reply, until the star is finished.
 - The winner is the player with more triangles.
+- The game is always exactly what playing its cards from the deal gives, even after an undo or a load:
+  thread, hands, turn and every triangle's owner.
+- The cards that are read from a file are all played if the rules allow each in turn. Otherwise the
+  first that they don't is refused, with its place and the rules' reason.
+- An undo takes back the stretch that's named, or else the latest that's a person's, and all after it,
+  and leaves a person to play. If that stretch isn't a person's, or there's none, nothing changes.
+- The check behind a review faults a card just when another ranks higher. The better card is the one
+  that the search picks, and both ranks are exact.
+- A save only replaces a file after its first line has passed the check, and loading only reads.
 
 Where the proofs stop:
 - They take the geometry as it comes. Which regions a stretch passes through, and the shapes of the
@@ -101,7 +143,10 @@ Where the proofs stop:
 - They cover calls that return. That the program never panics is only tested.
 - They end at the game's state and the computer's choice, and say nothing of what's read or printed.
   That the computer plays the card that it chose, and stops when it's your turn, is only tested. So
-  is that a hint prints the search's card and margin.
+  is that a hint prints the search's card and margin, and that a review checks each person's stretch
+  at `hard`'s depth and prints what it finds.
+- They don't cover a file's text. That a saved game reads back as it was left, which files are
+  refused, and which first lines pass the check, are only tested.
 
 Checked on every stretch: it only meets the rim at a peg, and only makes a corner with a stretch whose
 pegs alternate with its own.
@@ -117,4 +162,6 @@ Only tested:
   ahead, and a hint 6.
 - The picture, which is read back dot by dot and compared with the board.
 - The list of regions, where each row's shape and area are worked out again from its corners.
+- That a full disk or a power cut leaves the old saved game whole, or the new one, and that several
+  games can save to one name at once.
 - The options, the commands, the hints, and all else that's read and printed.
