@@ -1,7 +1,13 @@
 # Notes
 
 ## Open questions
-None.
+- May `hint` alone ever give `hard`'s answer? You asked that it still ask `normal`, but `normal` can
+  throw away a win that `hint hard` promised, which breaks rule 9. With `--pegs 7 --seed 6 -o human`,
+  after 3 4 4, O is promised a win by 4, and could then lose by 2. So the rule is kept, and on just
+  such a turn `hint` answers as `hint hard` does. If you'd rather it never did, rule 9 has to ask
+  for `hint hard` on every turn after its promise.
+- Should a saved game remember a promised win? The file was to stay as it is, so it doesn't, and rule
+  9 stops short there. After a load, ask `hint hard` once more, and the promise holds again.
 
 ## Rules that must always hold
 1. No pair of pegs is joined twice, in either direction.
@@ -14,12 +20,15 @@ None.
 8. If the computer can force a win within its look, it plays a card that forces one. It never plays
    into a loss that it can see when another card avoids that.
 9. When a hint says that a card wins, and I go on following the hints, I win by at least that much,
-   whatever my opponent plays.
+   whatever my opponent plays. That's so for any mix of `hint` and `hint hard`, though a promise of
+   `hard`'s has to be asked for again after a load.
 10. After an undo or a load, the game is exactly what playing its cards from the deal gives: thread,
     hands, turn and every triangle's owner. So a saved game resumes just as I left it.
 11. No file can get a card played that the rules would refuse.
 12. A save only replaces a file whose first line is a saved game's. One that fails leaves the old file
     whole, and loading never changes a file.
+13. `review` never lists a card that `hint hard` named for that turn.
+14. Asking for a hint plays no card, and never costs the turn.
 
 ## Other rules
 - A ring has 7, 9, 11 or 13 pegs. On an even ring three stretches could meet at one point.
@@ -39,9 +48,14 @@ None.
   which is 0 for a draw. Worst is a finished star that it has lost, and the narrower the margin the
   better. A star that's finished by the last stretch of the look counts as finished.
 - When cards are equally good, the computer plays the lowest. A sooner win is no better than a later.
-- A hint looks 6 stretches ahead, and names the card that `normal` would play. By that card's rank, it
-  gives the margin that the card is sure to win by, or the lead that it leaves, or says that every
-  card loses against the best replies.
+- `hint` looks 6 stretches ahead, and names the card that `normal` would play. `hint hard` looks 12,
+  and names `hard`'s. By that card's rank, a hint gives the margin that the card is sure to win by, or
+  the lead that it leaves, or says that every card loses against the best replies. `hint` followed by
+  anything but `hard` isn't a command.
+- A win that `hard` promises is owed to me once I play its card, and for as long as each card of mine
+  is one that a hint named for that turn, or the only one that I could play. An undo doesn't forget
+  what was named. While a win is owed, `hint` answers as `hint hard` does if `normal`'s card can't
+  force that margin within `hard`'s look.
 - The picture stays rough, and never hides thread under a mark. A triangle with no room for a letter
   has no mark, and `regions` gives its owner.
 - `moves`, `undo`, `review` and `save` work on a finished star too, and none costs a turn. Stretches
