@@ -9,6 +9,7 @@ pub type Command =
   | review
   | save(Text?)  // the file's name, if one was given
   | hint
+  | hint_hard
   | help
   | quit
 
@@ -23,6 +24,7 @@ pub fn parse(line: [u8]) -> Command? {
     return match word {
       "undo" => :undo(try rest.to_int())
       "save" => :save("{rest}")
+      "hint" if rest.lower_ascii() == "hard" => :hint_hard
       else => none
     }
   }
@@ -64,7 +66,8 @@ pub const help = """
     undo 7     do the same from stretch 7, if it's a person's
     review     list each card of a person's that hard would have bettered
     save NAME  write the game to a new file, or over an earlier saved game
-    hint       ask what the computer would play
+    hint       ask what the computer would play at normal, which is quick
+    hint hard  ask what hard would play: slower, but review never lists its card
     help       show this (or h, or ?)
     quit       leave the game (or q)
 

@@ -15,6 +15,9 @@ expect parse(each("save My  Game.txt", " SAVE \t My  Game.txt \r")) == :save("My
 expect parse("save 7") == :save("7")
 expect parse("saved.txt") is none
 expect parse(each("hint", "HINT")) == :hint
+expect parse(each("hint hard", "  HINT   Hard ", "Hint\tHARD\r")) == :hint_hard
+expect parse(each("hint easy", "hint normal", "hint human", "hint 12", "hint hard now")) is none
+expect parse(each("hard", "hinthard", "hard hint", "hint harder", "review hard")) is none
 expect parse(each("help", "Help", "h", "?")) == :help
 expect parse(each("quit", "QUIT", "q")) == :quit
 expect parse(each("3 4", "3.0", "play", "99999999999999999999")) is none

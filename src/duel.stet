@@ -10,7 +10,8 @@ import ./report
 import ./ring { Card }
 import ./saved { SavedGame }
 
-const hint_depth = 6
+const normal_depth = Seat.normal.depth else panic("normal is one of the computer's levels")
+const hard_depth = Seat.hard.depth else panic("hard is one of the computer's levels")
 
 pub data Duel { history: History, x: Seat, o: Seat, style: Style }
 
@@ -77,13 +78,13 @@ fn Duel.prompt(self) -> Text {
   "{player.label}, which card? (or regions, hint, help, quit)"
 }
 
-fn hint(game: Game) -> Text {
+fn hint(game: Game, depth: Size) -> Text {
   player = game.turn else return "There's nothing left to play."
-  choice = computer.choose(game, hint_depth)
-  "Try {choice.card}. {forecast(player, choice.outlook)}"
+  choice = computer.choose(game, depth)
+  "Try {choice.card}. {forecast(player, choice.outlook, depth)}"
 }
 
-fn forecast(player: Player, outlook: Outlook) -> Text {
+fn forecast(player: Player, outlook: Outlook, depth: Size) -> Text {
   if outlook.margin > 0 {
     return "It wins for {player.label} against any reply, by at least {outlook.margin}."
   }
@@ -92,7 +93,7 @@ fn forecast(player: Player, outlook: Outlook) -> Text {
     return "Against the best replies, {player.label} loses whichever card is played."
   }
 
-  "Looking up to {hint_depth} stretches on, it leaves {player.label} {report.rank(outlook)}."
+  "Looking up to {depth} stretches on, it leaves {player.label} {report.rank(outlook)}."
 }
 
 fn Duel.try_card(edit self, card: Int) {
@@ -175,10 +176,10 @@ fn Duel.undo_latest(edit self) {
 }
 
 fn Duel.review(self) {
-  depth = Seat.hard.depth else panic("hard is one of the computer's levels")
   var has_found = false
   for at, play in @history.plays {
-    if @is_persons(play) and computer.find_mistake(play.before, play.card, depth) is some(mistake) {
+    if @is_persons(play)
+        and computer.find_mistake(play.before, play.card, hard_depth) is some(mistake) {
       Console.print(report.mistake(at + 1, play.player, mistake))
       _ = Stdout.flush()  // The next search may be long, and a pipe would hold the line back.
       has_found = true
@@ -216,7 +217,8 @@ pub fn Duel.run(edit self) {
       some(:review) => @review()
       some(:save(some(name))) => @save(name)
       some(:save(none)) => Console.print("Type save and a file's name.")
-      some(:hint) => Console.print(hint(@history.game))
+      some(:hint) => Console.print(hint(@history.game, normal_depth))
+      some(:hint_hard) => Console.print(hint(@history.game, hard_depth))
       some(:help) => Console.print(command.help)
       some(:quit) => break
       none => Console.print("That isn't a card's number or a command. Type help to see them.")

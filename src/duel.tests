@@ -3,7 +3,7 @@ import ./helpers { played, wandered }
 
 // The card that a hint names, and the margin that it promises, if any, read back from its words.
 fn read_hint(game: Game) -> (Card, Int?) {
-  line = hint(game)
+  line = hint(game, normal_depth)
   card = line.cut('.').0.trim_prefix("Try ").to_int() else panic("a hint names a card")
   promise = line.cut_text("by at least ").1 else return (card, none)
   (card, promise.trim_suffix(".").to_int() else panic("a margin is a number"))

@@ -711,3 +711,86 @@ test "a game that's loaded during a save is the old one or the new" with scenari
     check_concurrent("--seed 1", "--load game.txt", first_input: "save game.txt\n")
   })
 }
+
+test "hint hard looks further than hint, and neither plays a card" with scenarios {
+  with_game(() => {
+    said = answers("--seed 3", "hint\nhint hard\n  HINT   Hard \nmoves\n4\n")
+    expect said[..4] == [
+      ["Try 6. Looking up to 6 stretches on, it leaves X 2 behind."],
+      ["Try 4. Looking up to 12 stretches on, it leaves X 4 behind."],
+      ["Try 4. Looking up to 12 stretches on, it leaves X 4 behind."],
+      ["No card has been played."],
+    ]
+
+    expect said[4] == answers("--seed 3", "4\n")[0]
+  })
+}
+
+test "hint hard sees a loss that hint doesn't" with scenarios {
+  with_game(() => {
+    expect answers("--seed 3", typing("6 1 hint_hard hint"))[2..] == [
+      ["Try 4. Against the best replies, X loses whichever card is played."],
+      ["Try 4. Looking up to 6 stretches on, it leaves X 3 behind."],
+    ]
+  })
+}
+
+test "hint hard sees O's win in a loaded game, and has nothing to say once it's won"
+    with scenarios {
+  with_game(() => {
+    saved_text = "Thread Around the Pegs\npegs 7\nseed 4\nx human\no human\ncards 2 2 2 4 4 4 4\n"
+    write_file("game.txt", saved_text)
+    said = answers("--load game.txt", typing("hint_hard save_again 4 4 hint_hard 2 hint_hard"))
+    expect said[0] == ["Try 4. It wins for O against any reply, by at least 2."]
+    expect read_file("again") == saved_text
+    expect said[4] == ["Try 2. It wins for O against any reply, by at least 2."]
+    expect said[5].has("Final score: X 5, O 7. O wins.")
+    expect said[6] == ["There's nothing left to play."]
+  })
+}
+
+test "hint hard works against easy, and after an undo" with scenarios {
+  with_game(() => {
+    write_file(
+      "game.txt",
+      "Thread Around the Pegs\npegs 9\nseed 11\nx human\no easy\ncards 1 1 4 4 1 1 5 6 2\n",
+    )
+
+    said = answers("--load game.txt", typing("hint_hard undo_3 hint_hard hint"))
+    expect said[0] == ["Try 2. Looking up to 12 stretches on, it leaves X level."]
+    expect said[1][0] == "Took back 7 stretches."
+    expect said[2..] == [
+      ["Try 1. Looking up to 12 stretches on, it leaves X 3 behind."],
+      ["Try 4. Looking up to 6 stretches on, it leaves X 2 behind."],
+    ]
+  })
+}
+
+test "review finds nothing better than the cards that hint hard named" with scenarios {
+  with_game(() => {
+    said = answers("--seed 19", typing("hint_hard 6 hint_hard 5 review"))
+    expect said[0] == ["Try 6. Looking up to 12 stretches on, it leaves X 4 behind."]
+    expect said[2] == ["Try 5. Looking up to 12 stretches on, it leaves X 3 behind."]
+    expect said[4] == ["No better card was found."]
+  })
+}
+
+test "hint hard names each card that hard plays, and review lists none" (seed: u8) with scenarios {
+  with_game(() => {
+    deal = "--pegs 7 --seed {seed}"
+    plays = transcript("{deal} -x hard -o hard", "").filter(line => line.contains(" plays "))
+    cards = plays.map(line => "{line["X plays ".size..].cut(':').0}")
+    typed = cards.map(card => "hint hard\n{card}\n").join("")
+    said = answers("{deal} -o human", "{typed}review\n")
+    for at, card in cards { expect said[2 * at][0].starts_with("Try {card}. ") }
+    expect said[2 * cards.size] == ["No better card was found."]
+  })
+}
+
+test "no other level can be asked for a hint" with scenarios {
+  with_game(() => {
+    typed = typing("hint_easy hint_normal hint_12 hint_hard_now")
+    refusal: List<Text> = ["That isn't a card's number or a command. Type help to see them."]
+    expect answers("--pegs 7 --seed 2 -o human", typed) == List.filled(4, refusal)
+  })
+}
