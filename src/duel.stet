@@ -1,17 +1,15 @@
 // Runs a game at the terminal, a line at a time.
 import io
 import ./command
-import ./computer { Outlook }
+import ./computer
 import ./game { Game }
+import ./hints { hard_depth, hint, normal_depth }
 import ./history { History, Play, cards_of }
 import ./picture { Style }
 import ./player { Player, Seat }
 import ./report
 import ./ring { Card }
 import ./saved { SavedGame }
-
-const normal_depth = Seat.normal.depth else panic("normal is one of the computer's levels")
-const hard_depth = Seat.hard.depth else panic("hard is one of the computer's levels")
 
 pub data Duel { history: History, x: Seat, o: Seat, style: Style }
 
@@ -76,24 +74,6 @@ fn Duel.show(self) {
 fn Duel.prompt(self) -> Text {
   player = @history.game.turn else return "Type review, undo, save, regions, picture or quit."
   "{player.label}, which card? (or regions, hint, help, quit)"
-}
-
-fn hint(game: Game, depth: Size) -> Text {
-  player = game.turn else return "There's nothing left to play."
-  choice = computer.choose(game, depth)
-  "Try {choice.card}. {forecast(player, choice.outlook, depth)}"
-}
-
-fn forecast(player: Player, outlook: Outlook, depth: Size) -> Text {
-  if outlook.margin > 0 {
-    return "It wins for {player.label} against any reply, by at least {outlook.margin}."
-  }
-
-  if outlook.margin < 0 {
-    return "Against the best replies, {player.label} loses whichever card is played."
-  }
-
-  "Looking up to {depth} stretches on, it leaves {player.label} {report.rank(outlook)}."
 }
 
 fn Duel.try_card(edit self, card: Int) {

@@ -1,5 +1,6 @@
 import random
 import ./helpers { played, wandered }
+import ./ring { Card }
 
 // The card that a hint names, and the margin that it promises, if any, read back from its words.
 fn read_hint(game: Game) -> (Card, Int?) {
