@@ -53,9 +53,9 @@
   the lead that it leaves, or says that every card loses against the best replies. `hint` followed by
   anything but `hard` isn't a command.
 - A win that `hard` promises is owed to me once I play its card, and for as long as each card of mine
-  is one that a hint named for that turn, or the only one that I could play. An undo doesn't forget
-  what was named. While a win is owed, `hint` answers as `hint hard` does if `normal`'s card can't
-  force that margin within `hard`'s look.
+  is one that a later hint named for that turn, or the only one that I could play. An undo doesn't
+  forget what was named. While a win is owed, `hint` answers as `hint hard` does if `normal`'s card
+  can't force that margin within `hard`'s look.
 - The picture stays rough, and never hides thread under a mark. A triangle with no room for a letter
   has no mark, and `regions` gives its owner.
 - `moves`, `undo`, `review` and `save` work on a finished star too, and none costs a turn. Stretches

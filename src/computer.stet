@@ -121,6 +121,18 @@ pub fn find_mistake(game: Game, card: Card, depth: Size) -> Mistake? {
   Mistake { played: Choice { card, outlook }, better }
 }
 
+// Whether this card is sure to win by at least `margin`, within `depth` stretches. It's quicker
+// than ranking the card, since all lesser outlooks count the same.
+pub fn forces_win(game: Game, card: Card, depth: Size, margin: Int) -> Bool {
+  proved require game.refusal(card) is none
+  require depth >= 1, margin >= 1
+
+  player = game.turn else panic("a finished game refuses every card")
+  floor = Outlook { margin: margin - 1, lead: Int.max_value() }
+  ceiling = Outlook { margin, lead: Int.min_value() }
+  search(game.after(card), player, depth - 1, floor, ceiling) == ceiling
+}
+
 // Minimax with alpha-beta pruning, which returns the player's outlook, held between the two bounds.
 // After a pass, one side moves twice in a row, so the sides can't just swap at each level.
 fn search(game: Game, player: Player, depth: Size, floor: Outlook, ceiling: Outlook) -> Outlook {

@@ -104,6 +104,21 @@ test "it agrees with that search on every turn of a game, looking part of the wa
   }
 }
 
+test "a card forces a win by just the margins that the plain search allows" (seed: Int) {
+  var game = wandered(7, seed, []), rng = random.new(seed)
+  depth = each(1, 4, 12)
+  while game.turn is some(player) {
+    for card in game.moves() {
+      (tier, number) = minimax(game.after(card), player, depth - 1)
+      for margin in [1, max(number, 1), max(number + 1, 1)] {
+        expect forces_win(game, card, depth, margin) == (tier == 3 and number >= margin)
+      }
+    }
+
+    game = game.after(rng.choice(game.moves()) else panic("whoever has the turn has a card"))
+  }
+}
+
 test "a mistake is any card that ranks below the best, with the exact rank of both" (seed: Int) {
   var game = wandered(7, seed, []), rng = random.new(seed)
   depth = each(1, 4, 12)

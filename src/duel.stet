@@ -3,7 +3,7 @@ import io
 import ./command
 import ./computer
 import ./game { Game }
-import ./hints { hard_depth, hint, normal_depth }
+import ./hints { Hints, hard_depth, normal_depth }
 import ./history { History, Play, cards_of }
 import ./picture { Style }
 import ./player { Player, Seat }
@@ -183,7 +183,7 @@ pub fn Duel.run(edit self) {
   @play_computers()
   @show()
 
-  var input = io.stdin()
+  var input = io.stdin(), adviser = Hints.new()
   loop {
     Console.print(@prompt())
     line = input.read_line() else break
@@ -197,8 +197,8 @@ pub fn Duel.run(edit self) {
       some(:review) => @review()
       some(:save(some(name))) => @save(name)
       some(:save(none)) => Console.print("Type save and a file's name.")
-      some(:hint) => Console.print(hint(@history.game, normal_depth))
-      some(:hint_hard) => Console.print(hint(@history.game, hard_depth))
+      some(:hint) => Console.print(adviser.ask(@history, normal_depth))
+      some(:hint_hard) => Console.print(adviser.ask(@history, hard_depth))
       some(:help) => Console.print(command.help)
       some(:quit) => break
       none => Console.print("That isn't a card's number or a command. Type help to see them.")

@@ -1,16 +1,66 @@
 // The computer's advice to a person.
-import ./computer { Outlook }
+import ./computer { Choice, Outlook }
 import ./game { Game }
+import ./history { History }
 import ./player { Player, Seat }
 import ./report
+import ./ring { Card }
 
 pub const normal_depth = Seat.normal.depth else panic("normal is one of the computer's levels")
 pub const hard_depth = Seat.hard.depth else panic("hard is one of the computer's levels")
 
-pub fn hint(game: Game, depth: Size) -> Text {
-  player = game.turn else return "There's nothing left to play."
-  choice = computer.choose(game, depth)
-  "Try {choice.card}. {forecast(player, choice.outlook, depth)}"
+// Hard can promise a win that's too far off for normal to see, so later hints have to be told of
+// it. Each key is a game's cards, ending with one that a hint named, and its value is the margin
+// that's owed to whoever plays that card. Nothing is removed, so a promise outlasts an undo.
+pub type Hints { promises: Map<List<Card>, Int> }
+
+pub fn Hints.new() -> Hints { Hints { promises: Map() } }
+
+// The margin that the player to move was promised and has followed the hints for since, or else 0.
+fn Hints.owed(self, history: History) -> Int {
+  var margin = 0, cards = List<Card>()
+  for play in history.plays {
+    cards.push(play.card)
+    if play.player == history.game.turn {
+      had_a_choice = play.before.moves().size > 1
+      margin = max(@promises.get(cards) else 0, if had_a_choice { 0 } else { margin })
+    }
+  }
+
+  margin
+}
+
+data Advice {
+  choice: Choice,
+  depth: Size,   // the look that found it
+  promise: Int,  // the margin that's owed to whoever plays it, if that's above 0
+}
+
+// The choice at the depth that was asked for, or hard's if that would give up the win that's owed.
+fn advise(game: Game, depth: Size, owed: Int) -> Advice {
+  require game.turn is not none, 1 <= depth <= hard_depth
+
+  if depth < hard_depth {
+    choice = computer.choose(game, depth)
+    if owed <= 0
+        or choice.outlook.margin >= owed
+        or computer.forces_win(game, choice.card, hard_depth, owed) {
+      return Advice { choice, depth, promise: owed }
+    }
+  }
+
+  choice = computer.choose(game, hard_depth)
+  Advice { choice, depth: hard_depth, promise: choice.outlook.margin }
+}
+
+pub fn Hints.ask(edit self, history: History, depth: Size) -> Text {
+  player = history.game.turn else return "There's nothing left to play."
+  advice = advise(history.game, depth, @owed(history))
+  card = advice.choice.card
+
+  edit promise = @promises.get_or_insert(history.plays.map(play => play.card) + [card], 0)
+  promise = max(promise, advice.promise)
+  "Try {card}. {forecast(player, advice.choice.outlook, advice.depth)}"
 }
 
 fn forecast(player: Player, outlook: Outlook, depth: Size) -> Text {

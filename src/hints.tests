@@ -1,35 +1,95 @@
 import random
-import ./helpers { played, wandered }
-import ./ring { Card }
+import ./history { replay }
+import ./ring { PegCount }
 
 // The card that a hint names, and the margin that it promises, if any, read back from its words.
-fn read_hint(game: Game) -> (Card, Int?) {
-  line = hint(game, normal_depth)
+fn Hints.read(edit self, history: History, depth: Size) -> (Card, Int?) {
+  line = @ask(history, depth)
   card = line.cut('.').0.trim_prefix("Try ").to_int() else panic("a hint names a card")
   promise = line.cut_text("by at least ").1 else return (card, none)
   (card, promise.trim_suffix(".").to_int() else panic("a margin is a number"))
 }
 
-// The player's worst final lead, if they follow every hint and their opponent tries every card.
-fn worst_ending(game: Game, player: Player) -> Int {
+fn History.after(self, card: Card) -> History {
+  if @game.refusal(card) is not none { panic("the test played a card that it can't") }
+  var next = self
+  next.play(card)
+  next
+}
+
+// The player's worst final lead, if they follow a hint at any of these depths on each turn, and
+// their opponent tries every card. Every promise on the way has to be kept.
+fn worst_ending(adviser: Hints, history: History, player: Player, depths: [Size]) -> Int {
+  game = history.game
   if game.turn is none {
     return game.board.score(player) - game.board.score(player.opponent())
   }
 
-  if game.turn == player { return worst_ending(game.after(read_hint(game).0), player) }
-  game.moves().map(card => worst_ending(game.after(card), player)).sorted()[0]
+  if game.turn != player {
+    endings = game.moves().map(card => worst_ending(adviser, history.after(card), player, depths))
+    return endings.sorted()[0]
+  }
+
+  endings = depths.map(depth => {
+    var asked = adviser
+    (card, promise) = asked.read(history, depth)
+    ending = worst_ending(asked, history.after(card), player, depths)
+    if promise is some(margin) { expect ending >= margin }
+    ending
+  })
+
+  endings.sorted()[0]
 }
 
-test "the hints keep a promised win, whatever the opponent plays" (seed: Int) {
-  var game = wandered(each(7, 9), seed, []), rng = random.new(seed)
-  while game.turn is some(player) {
-    if read_hint(game).1 is some(margin) { expect worst_ending(game, player) >= margin >= 1 }
-    game = game.after(rng.choice(game.moves()) else panic("whoever has the turn has a card"))
+// Asks for a hint on each turn of a random game, and follows up each win that's promised.
+fn expect_promises_kept(pegs: PegCount, seed: Int, first_depth: Size, later_depths: [Size]) {
+  var history = History.new(pegs, seed), rng = random.new(seed)
+  while history.game.turn is some(player) {
+    var adviser = Hints.new()
+    if adviser.read(history, first_depth) is (card, some(margin)) {
+      expect worst_ending(adviser, history.after(card), player, later_depths) >= margin >= 1
+    }
+
+    card = rng.choice(history.game.moves()) else panic("whoever has the turn has a card")
+    history = history.after(card)
   }
 }
 
+test "the hints keep a promised win, whatever the opponent plays" (seed: Int) {
+  expect_promises_kept(each(7, 9), seed, normal_depth, [normal_depth])
+}
+
+test "so does any mix of hint and hint hard" (seed: Int) {
+  expect_promises_kept(7, seed, each(normal_depth, hard_depth), [normal_depth, hard_depth])
+}
+
+// In each of these games, normal's own cards would fail to win after one of hard's promises.
+test "so does any mix on 9 pegs" {
+  expect_promises_kept(9, each(0, 5, 19, 24), hard_depth, [normal_depth, hard_depth])
+}
+
 test "a promised margin can be all that the opponent allows" {
-  game = played(7, [2, 3], [3, 1, 2, 4, 4])
-  expect read_hint(game) == (4, some(4))
-  expect worst_ending(game, :o) == 4
+  history = replay(7, 4, [3, 1, 2, 4, 4])
+  var adviser = Hints.new()
+  expect adviser.read(history, normal_depth) == (4, some(4))
+  expect worst_ending(adviser, history, :o, [normal_depth]) == 4
+}
+
+// On 7 pegs with seed 6, hard promises O a win by 4 after 3 4 4, if O plays 4.
+test "a win is owed to whoever plays the hints' cards, or has no other" {
+  var adviser = Hints.new()
+  expect adviser.read(replay(7, 6, [3, 4, 4]), hard_depth) == (4, some(4))
+  expect adviser.owed(replay(7, 6, [3, 4, 4])) == 0
+  expect adviser.owed(replay(7, 6, [3, 4, 4, 4])) == 0  // It's X's turn.
+  expect adviser.owed(replay(7, 6, [3, 4, 4, 4, 4])) == 4
+
+  // Card 2 is O's own idea until a hint names it. After X's reply, O has only one card to play.
+  expect adviser.owed(replay(7, 6, [3, 4, 4, 4, 4, 2, 2])) == 0
+  expect adviser.read(replay(7, 6, [3, 4, 4, 4, 4]), normal_depth) == (2, some(4))
+  expect adviser.owed(replay(7, 6, [3, 4, 4, 4, 4, 2, 2])) == 4
+  expect adviser.owed(replay(7, 6, [3, 4, 4, 4, 4, 2, 2, 2, 2])) == 4
+
+  // Card 4 goes against that hint.
+  strayed = replay(7, 6, [3, 4, 4, 4, 4, 4, 4])
+  expect strayed.game.turn == :o and adviser.owed(strayed) == 0
 }

@@ -794,3 +794,33 @@ test "no other level can be asked for a hint" with scenarios {
     expect answers("--pegs 7 --seed 2 -o human", typed) == List.filled(4, refusal)
   })
 }
+
+const hard_promise = "Try 4. It wins for O against any reply, by at least 4."
+const promise_kept = "Try 2. It wins for O against any reply, by at least 4."
+
+test "hint only differs from normal where normal would give up hard's promise" with scenarios {
+  with_game(() => {
+    expect hints_for(6, "3 4 4 4 4 hint")
+      == ["Try 4. Looking up to 6 stretches on, it leaves O 5 ahead."]
+
+    // Normal names the promised card too, which doesn't take the promise away.
+    expect hints_for(6, "3 4 4 hint\thard hint 4 4 hint 2 2 hint") == [
+      hard_promise,
+      "Try 4. Looking up to 6 stretches on, it leaves O 7 ahead.",
+      promise_kept,
+      "Try 2. Looking up to 6 stretches on, it leaves O 3 behind.",
+    ]
+  })
+}
+
+test "a promise outlasts an undo, and can be asked for again after a load" with scenarios {
+  with_game(() => {
+    typed = typing("3 4 4 hint_hard 4 4 4 undo hint undo_1 3 4 4 4 4 hint save_game.txt")
+    said = answers("--pegs 7 --seed 6 -o human", typed)
+    expect said[3] == [hard_promise]
+    expect said[8] == [promise_kept] and said[15] == [promise_kept]
+
+    resumed = answers("--load game.txt", typing("undo_4 hint_hard 4 4 hint"))
+    expect resumed[1] == [hard_promise] and resumed[4] == [promise_kept]
+  })
+}
