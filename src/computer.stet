@@ -126,6 +126,9 @@ pub fn find_mistake(game: Game, card: Card, depth: Size) -> Mistake? {
 pub fn forces_win(game: Game, card: Card, depth: Size, margin: Int) -> Bool {
   proved require game.refusal(card) is none
   require depth >= 1, margin >= 1
+  claim if game.turn is some(player) {
+    result == can_force_win(game.after(card), player, depth - 1, margin)
+  }
 
   player = game.turn else panic("a finished game refuses every card")
   floor = Outlook { margin: margin - 1, lead: Int.max_value() }

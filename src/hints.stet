@@ -1,5 +1,5 @@
 // The computer's advice to a person.
-import ./computer { Choice, Outlook }
+import ./computer { Choice, Outlook, can_force_win }
 import ./game { Game }
 import ./history { History }
 import ./player { Player, Seat }
@@ -39,6 +39,23 @@ data Advice {
 // The choice at the depth that was asked for, or hard's if that would give up the win that's owed.
 fn advise(game: Game, depth: Size, owed: Int) -> Advice {
   require game.turn is not none, 1 <= depth <= hard_depth
+  claim result.choice == computer.choose(game, result.depth)
+  claim result.promise
+    == if result.depth == hard_depth { result.choice.outlook.margin } else { owed }
+
+  // It's the level that was asked for, unless that level's card can't force the win that's owed.
+  claim if owed <= 0 or depth == hard_depth { result.depth == depth }
+  claim if game.turn is some(player) and owed >= 1 {
+    if game.after(computer.choose(game, depth).card) returns next {
+      result.depth
+        == if can_force_win(next, player, hard_depth - 1, owed) { depth } else { hard_depth }
+    }
+  }
+
+  // A review never faults the card that hard names.
+  claim if depth == hard_depth {
+    computer.find_mistake(game, result.choice.card, hard_depth) is none
+  }
 
   if depth < hard_depth {
     choice = computer.choose(game, depth)
@@ -51,6 +68,19 @@ fn advise(game: Game, depth: Size, owed: Int) -> Advice {
 
   choice = computer.choose(game, hard_depth)
   Advice { choice, depth: hard_depth, promise: choice.outlook.margin }
+}
+
+// At either level, a sure win that's owed is still owed after the card, and still sure.
+pub proof fn advice_keeps_a_win(game: Game, player: Player, depth: Size, owed: Int) {
+  require game.turn == player, 1 <= depth <= hard_depth, owed >= 1
+  require can_force_win(game, player, hard_depth, owed)
+  claim if advise(game, depth, owed) returns advice {
+    if game.after(advice.choice.card) returns next {
+      advice.promise >= owed and can_force_win(next, player, hard_depth, advice.promise)
+    }
+  }
+
+  computer.takes_a_sure_win(game, player, hard_depth, owed)
 }
 
 pub fn Hints.ask(edit self, history: History, depth: Size) -> Text {

@@ -3,7 +3,7 @@ part of computer
 
 // Whether the player can be sure to finish the star at least `margin` ahead, within `depth`
 // stretches, whatever the opponent plays. It knows nothing of how outlooks are ranked.
-spec fn can_force_win(game: Game, player: Player, depth: Int, margin: Int) -> Bool {
+pub spec fn can_force_win(game: Game, player: Player, depth: Int, margin: Int) -> Bool {
   decreases (depth, 1, 0)
 
   // The search finds just these wins, from either side of the table.
