@@ -62,14 +62,29 @@ X, which card? (or regions, hint, help, quit)
 
 A seat (`-x`, `-o`) is `human`, or the computer at `easy`, `normal` or `hard`, which look 1, 6 and 12
 stretches ahead. It takes the widest win that it can force within that look. Failing that, it plays
-for the biggest lead, and if every card loses, for the narrowest loss. A hint names the card that
-`normal` would play, and says if it's sure to win, or if every card loses. The ring has 7, 9, 11 or 13
+for the biggest lead, and if every card loses, for the narrowest loss. The ring has 7, 9, 11 or 13
 pegs. Each game prints a seed that repeats its deal on the same ring.
 
 Type a card's number to play it, or `picture`, `regions`, `hint`, `help` or `quit`. `regions` lists
 each region's shape, owner, share of the board and corners. A corner is a peg, or a crossing such as
 `AC/EB`. Use it to see who owns what on a crowded board, where most triangles are too small or thin
 for the picture to mark.
+
+## Hints
+
+`hint` names the card that `normal` would play, and is quick. `hint hard` names the card that `hard`
+would play, so `review` never lists it. It takes as long as `hard` would over that turn, which can be
+a few seconds on 13 pegs. Neither plays a card or costs the turn. A hint gives the lead that its card
+leaves, or says that it's sure to win, or that every card loses:
+
+    Try 4. Looking up to 12 stretches on, it leaves X 4 behind.
+    Try 4. It wins for O against any reply, by at least 2.
+    Try 4. Against the best replies, X loses whichever card is played.
+
+If a hint says that a card wins, play it and follow either hint on each turn where you have a choice,
+and you'll win by at least that much. `hard` can promise a win that's too far off for `normal` to see,
+so on a turn where `normal`'s card would give it up, `hint` answers as `hint hard` does. That promise
+outlasts an undo, but it isn't saved with the game, so ask `hint hard` again after a load.
 
 ## Taking back, reviewing and saving
 
@@ -135,6 +150,10 @@ Proved, for every game:
   and leaves a person to play. If that stretch isn't a person's, or there's none, nothing changes.
 - The check behind a review faults a card just when another ranks higher. The better card is the one
   that the search picks, and both ranks are exact.
+- That check, at `hard`'s depth, never faults the card that's picked for `hint hard`.
+- The card that's picked for a hint is the search's at the level that was asked for, unless a win is
+  owed that this card can't force within `hard`'s look. Then it's `hard`'s. Either way, a sure win
+  that's owed stays sure, by at least that margin.
 - A save only replaces a file after its first line has passed the check, and loading only reads.
 
 Where the proofs stop:
@@ -145,6 +164,8 @@ Where the proofs stop:
   That the computer plays the card that it chose, and stops when it's your turn, is only tested. So
   is that a hint prints the search's card and margin, and that a review checks each person's stretch
   at `hard`'s depth and prints what it finds.
+- They take a win that's owed as it comes. Remembering `hard`'s promises from turn to turn is only
+  tested, by following every mix of the two hints against every reply, in games on 7 and 9 pegs.
 - They don't cover a file's text. That a saved game reads back as it was left, which files are
   refused, and which first lines pass the check, are only tested.
 
@@ -159,7 +180,8 @@ Only tested:
 - That a game ends with the thread back at A.
 - That a seed repeats its deal, and that all the even deals turn up about equally often.
 - That each seat is played by whoever the options say, and that the levels look 1, 6 and 12 stretches
-  ahead, and a hint 6.
+  ahead, `hint` 6 and `hint hard` 12.
+- That asking for a hint plays no card, and leaves you the turn.
 - The picture, which is read back dot by dot and compared with the board.
 - The list of regions, where each row's shape and area are worked out again from its corners.
 - That a full disk or a power cut leaves the old saved game whole, or the new one, and that several
