@@ -148,26 +148,30 @@ Proved, for every game:
   first that they don't is refused, with its place and the rules' reason.
 - An undo takes back the stretch that's named, or else the latest that's a person's, and all after it,
   and leaves a person to play. If that stretch isn't a person's, or there's none, nothing changes.
-- The check behind a review faults a card just when another ranks higher. The better card is the one
-  that the search picks, and both ranks are exact.
-- That check, at `hard`'s depth, never faults the card that's picked for `hint hard`.
-- The card that's picked for a hint is the search's at the level that was asked for, unless a win is
-  owed that this card can't force within `hard`'s look. Then it's `hard`'s. Either way, a sure win
-  that's owed stays sure, by at least that margin.
-- A save only replaces a file after its first line has passed the check, and loading only reads.
+- A card that's reviewed counts as a mistake exactly when another ranks higher. The better card is the
+  one that the search picks, and both ranks are exact.
+- The card that's picked for `hint hard` never counts as a mistake.
+- A hint picks the card of the level that you asked for, with one exception. If `hint` is keeping a
+  win that `hard` promised, and `normal`'s card can't force it within `hard`'s look, it picks `hard`'s.
+- When a hint is keeping a promised win, that win is still sure after its card, and at least as wide.
+- Before a save replaces a file, it has read the first line and taken it for a saved game's. Loading
+  never changes a file.
 
 Where the proofs stop:
 - They take the geometry as it comes. Which regions a stretch passes through, and the shapes of the
   pieces, are only tested.
-- They cover calls that return. That the program never panics is only tested.
+- They don't rule out a crash. That the program never crashes is only tested.
 - They end at the game's state and the computer's choice, and say nothing of what's read or printed.
   That the computer plays the card that it chose, and stops when it's your turn, is only tested. So
   is that a hint prints the search's card and margin, and that a review checks each person's stretch
   at `hard`'s depth and prints what it finds.
-- They take a win that's owed as it comes. Remembering `hard`'s promises from turn to turn is only
-  tested, by following every mix of the two hints against every reply, in games on 7 and 9 pegs.
+- They don't cover which win a hint should be keeping. Remembering `hard`'s promises from turn to turn
+  is only tested, by following every mix of the two hints against every reply, in some games on 7 and
+  9 pegs. A promise only counts once you've played its card, and it's forgotten after a load.
 - They don't cover a file's text. That a saved game reads back as it was left, which files are
-  refused, and which first lines pass the check, are only tested.
+  refused, and which first lines count as a saved game's, are only tested.
+- They don't say that the file that a save replaces is still the one that it read. If another program
+  writes to that name during the save, what it wrote can be lost (see REVIEWS.md).
 
 Checked on every stretch: it only meets the rim at a peg, and only makes a corner with a stretch whose
 pegs alternate with its own.
