@@ -51,3 +51,48 @@ the moment is brief, so a player would seldom meet this.
 - **`Can't save` doesn't always mean that the old game is still there.** If the disk fails on the save's
   last sync (`-e inject=fsync:error=EIO:when=2`, in bug 1's command), the file already holds the new
   game, whole. Rule 12 says that a save that fails leaves the old one.
+
+## 2027-01-07, at 1889bf1
+
+A second look at the same code, for what the review above left out.
+
+### What was tried
+- What's printed after each of about 28,000 stretches, in 800 whole games on all four rings, against a
+  separate model of the regions. Each row of `regions` (shape, owner, area and corners), the counts of
+  shapes, the picture's marks and tip, the passes and the finished star's lines all agreed.
+- 800 games on 7 and 9 pegs, each saved four times and resumed three, with random changes of seat and
+  `undo N` along the way. The computer's 8,170 cards, at all three levels, matched a plain minimax, and
+  each saved file was exact.
+- All 252 deals of 13 pegs turn up among the seeds that the program picks from, and `hint hard` took
+  at most 2 s on their first turn. On the eight slowest, `hard` played itself in at most 28 s. Loaded
+  with both seats `human`, those games took as long to review, and no card was listed.
+- A real terminal: Ctrl-D, Ctrl-C, stopping and resuming, a resize signal, arrow keys and typing ahead.
+  Also pipes that don't block, output that's full or closed, and odd or repeated options.
+- Saving and then loading 22 odd names, loading from a pipe or a terminal, and saving over a hard link
+  or the program's own output, in a deleted folder, past a file size limit and behind a stalled save.
+
+### Bugs
+No new one was found. The code hasn't changed, so bug 1 above is still open.
+
+### For the owner to decide
+- **A load can also lose a win that plain `hint` promised.** Rule 9 only makes an exception for a
+  promise of `hard`'s, but following `hint hard` once can trade the first for the second. With
+  `--seed 296 -o human`, play 1 3 3 1 4 6 6 4 2 2 2 6 4 1. `hint` says that 2 wins for O by at least
+  12. Play 2, and 2 for X. `hint hard` says that 1 wins by at least 25. Play it, save and load. If O
+  then follows `hint`, and X plays 6, 2, 5, 4 and 3, O loses 37 to 44, having played only the hints'
+  cards since the promise. README.md does say to ask `hint hard` again, so this is the open question
+  in NOTES.md, with more at stake.
+- **Asking `hint hard` again after a load only helps on the promised player's turn.** With
+  `--pegs 7 --seed 6 -o human`, play 3 4 4, ask `hint hard`, play its 4, save and load. `hint hard` now
+  answers for X. After X's 4, `hint` tells O to try 4, where 2 keeps the win. README.md and NOTES.md
+  don't say whose turn it has to be.
+- **Mail that wraps lines spoils a long saved game.** The last line of a game saved from
+  `--pegs 13 --seed 1 -x normal -o normal` has 139 characters. After `fold -s -w 72`, `--load` says
+  `line 7 should be blank`. A player who obeys that deletes about half of the cards. Extra spaces that
+  are no-break spaces are refused too, on a line that looks right.
+- **Ctrl-C during a long `review` ends the program, and an unsaved game with it.** That's usual for a
+  command, but a review on 13 pegs can be silent for half a minute, and there's no way to stop just it.
+- **`save ~/game` says `Can't save to ~/game.`, with no reason,** since `~` is taken as a folder's name,
+  though the shell makes `--load ~/game` work. `save ~` makes a file that's called `~`.
+- **`--load` reads the whole of a wrong file before it refuses line 1.** A file of 2 GB took 9 s and
+  4 GB of memory, and 200 MB of blank lines took over 3 GB.
