@@ -633,6 +633,26 @@ test "a mailed game loads, and the computer takes over a seat and its stretches"
   })
 }
 
+test "a long game loads after mail has wrapped it and added a no-break space" with scenarios {
+  mailed = """
+    Thread Around the Pegs
+    pegs 13
+    seed \u{a0}1
+    x normal
+    o normal
+    cards 2 1 1 1 1 1 1 1 1 2 5 3 3 10 10 4 8 8 2 5 9 3 5 7 10 3 7 9 4 3 9\u{20}
+    1 5 7 2 2 2 6 6 7 8 4 5 4 6 7 6 6 3 4 4 5 2 3 10 3 3 5 2 6 8 7 2 2 7
+
+    """
+
+  with_game(() => {
+    write_file("long.txt", mailed)
+    lines = transcript("--load long.txt --ascii", "")
+    expect lines[0] == "Resumed after 65 stretches."
+    expect lines.has("Final score: X 196, O 168. X wins.")
+  })
+}
+
 test "a seat is only overridden where it's given, and is saved as it is now" with scenarios {
   (options, x, o) = each(
     ("", "easy", "hard"),
