@@ -25,24 +25,69 @@ test "a power cut leaves the old game or the new one, and the new one if it was 
   expect left == dealt(2).contents() or (not is_saved and left == dealt(1).contents())
 }
 
-test "any game reads back just as it was saved" (pegs: PegCount, seed: Int, x: Seat, o: Seat) {
+// A game that has been played at random for a while.
+fn drawn(pegs: PegCount, seed: Int, x: Seat = :human, o: Seat = :normal) -> SavedGame {
   var history = History.new(pegs, seed), rng = random.new(seed)
   for _ in 0..rng.below(70) {
     if rng.choice(history.game.moves()) is some(card) { history.play(card) }
   }
 
-  game = SavedGame { history, x, o }
+  SavedGame { history, x, o }
+}
+
+test "any game reads back just as it was saved" (pegs: PegCount, seed: Int, x: Seat, o: Seat) {
+  game = drawn(pegs, seed, x, o)
   game.write("game")
   expect load("game") == game
+}
+
+type MailWidth = Int where 30 <= it <= 80
+
+// The text with each line broken at its spaces to fit, and `line_end` in place of those spaces.
+fn wrapped(text: Str, width: MailWidth, line_end: Str) -> Text {
+  var mail = ""
+  for line in text.lines() {
+    var column = 0
+    for word in line.words() {
+      if column > 0 and column + 1 + word.size > width {
+        mail.add(line_end)
+        column = 0
+      }
+
+      spaced = if column == 0 { "{word}" } else { " {word}" }
+      mail.add(spaced)
+      column += spaced.size
+    }
+
+    mail.add("\n")
+  }
+
+  mail
+}
+
+test "wrapping and no-break spaces never change what's resumed" (
+  pegs: PegCount,
+  seed: Int,
+  width: MailWidth,
+) {
+  game = drawn(pegs, seed)
+  mail = wrapped(game.contents(), width, each("\n", " \r\n", "\n "))
+  expect parse(mail.replace(" ", each(" ", "\u{a0}"))) == game
 }
 
 const plain = "Thread Around the Pegs\npegs 9\nseed 19\nx human\no normal\ncards 4 1 1 2\n"
 
 test "line ends, extra spaces and blank lines at the end make no difference" {
   loose = (plain.trim() + each("", "\n", "\n\n \n\t"))
-    .replace(" ", each(" ", " \t "))
-    .replace("\n", each("\n", "\r\n", " \r\n  "))
-  expect parse(each("", " ", "\u{feff}") + loose).contents() == plain
+    .replace(" ", each(" ", " \t ", "\u{a0}"))
+    .replace("\n", each("\n", "\r\n", " \r\n  ", "\u{a0}\n\u{a0}"))
+  expect parse(each("", " ", "\u{a0}", "\u{feff}") + loose).contents() == plain
+}
+
+test "the cards may be broken at any of their spaces" {
+  var broken = "cards"
+  for card in [4, 1, 1, 2] { broken.add("{each(" ", "\n")}{card}") }
+  expect parse(plain.replace("cards 4 1 1 2", broken)).contents() == plain
 }
 
 test "anything but those six lines, in order and with valid values, is refused" {
