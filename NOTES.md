@@ -29,6 +29,8 @@
     whole, and loading never changes a file.
 13. `review` never lists a card that `hint hard` named for that turn.
 14. Asking for a hint plays no card, and never costs the turn.
+15. Wrapping a saved game's lines at their spaces, at 30 characters or more, never changes what's
+    resumed.
 
 ## Other rules
 - A ring has 7, 9, 11 or 13 pegs. On an even ring three stretches could meet at one point.
@@ -73,7 +75,8 @@
 - Games that save to one name at once take turns, and the last one stays.
 - A loaded file may have Windows line ends, a byte-order mark, extra spaces or tabs around any word,
   and blank lines or no line end at its end. A blank line anywhere else is refused, and so is a word
-  in the wrong case. Its seats have to be valid even where `-x` or `-o` overrides them.
+  in the wrong case. Its seats have to be valid even where `-x` or `-o` overrides them. The no-break
+  space is U+00A0, and other Unicode spaces are refused.
 - The saved cards stand, whatever the computer would choose now. A whole number that's no card of the
   deck is refused like any other card that isn't in the hand, with its stretch.
 - A finished star can still be looked at. `quit` or the end of the input exits with 0, finished or

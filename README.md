@@ -114,9 +114,11 @@ and a pass isn't one. A stretch is a person's if its seat is now `human`.
 `--load NAME` resumes a saved game, and never changes the file. `-x` and `-o` override the saved
 seats, but `--pegs` and `--seed` can't go with it. The saved cards stand, whatever the computer would
 choose now, and `moves`, `undo` and `review` reach back to the deal. You can edit the file or get it
-by mail, since Windows line ends, extra spaces and blank lines at the end make no difference. If it
-can't be read, isn't those six lines or has a card that can't be played, the program says why, with
-the line or the stretch, and exits with 1.
+by mail, since Windows line ends, extra spaces, no-break spaces and blank lines at the end make no
+difference. The cards may run on over the lines straight after theirs, broken at any space, so
+wrapping the file at 30 characters or more does no harm. If it can't be read, has other text, has
+cards after a blank line or has a card that can't be played, the program says why, with the line or
+the stretch, and exits with 1.
 
 ## What's proved, and what's tested
 
@@ -168,8 +170,8 @@ Where the proofs stop:
 - They don't cover which win a hint should be keeping. Remembering `hard`'s promises from turn to turn
   is only tested, by following every mix of the two hints against every reply, in some games on 7 and
   9 pegs. A promise only counts once you've played its card, and it's forgotten after a load.
-- They don't cover a file's text. That a saved game reads back as it was left, which files are
-  refused, and which first lines count as a saved game's, are only tested.
+- They don't cover a file's text. That a saved game reads back as it was left, even once it's wrapped,
+  which files are refused, and which first lines count as a saved game's, are only tested.
 - They don't say that the file that a save replaces is still the one that it read. If another program
   writes to that name during the save, what it wrote can be lost (see REVIEWS.md).
 

@@ -681,6 +681,8 @@ test "a file that can't be loaded is named, and nothing else is printed" with sc
       "at stretch 3, 4 can't be played: it isn't in your hand",
     ),
     ("Buy more thread.\n", "line 1 should be Thread Around the Pegs"),
+    ("{played_file}Your turn!\n", "line 7 should be blank, or more cards"),
+    ("{played_file}\n2 2\n", "line 8 should be blank, as the line before it is"),
     (played_file.replace("pegs 9", "pegs 8"), "line 2 should be pegs, and then 7, 9, 11 or 13"),
   )
 

@@ -33,6 +33,9 @@ fn SavedGame.contents(self) -> Text {
     """
 }
 
+// Mail puts in no-break spaces, which look just like the plain ones.
+fn with_plain_spaces(text: Str) -> Text { text.replace("\u{a0}", " ") }
+
 fn is_title(line: Str) -> Bool { line.words().list().join(" ") == title }
 
 fn starts_with_title(path: Path) -> Bool {
@@ -40,7 +43,7 @@ fn starts_with_title(path: Path) -> Bool {
   if io.stat(path)?.kind != :file { return false }
 
   var reader = io.reader(path)
-  reader.read_line(max_title_bytes) is some(line) and is_title(line.utf8_lossy())
+  reader.read_line(max_title_bytes) is some(line) and is_title(with_plain_spaces(line.utf8_lossy()))
 }
 
 // Makes a new file, or replaces an earlier saved game.
@@ -73,14 +76,27 @@ fn parse_pegs(word: Str?) -> PegCount? { PegCount.of(try word?.to_int()) }
 
 fn parse_seat(word: Str?) -> Seat? { Seat.from_name(try word) }
 
-fn parse_cards(words: List<Str>?) -> List<Int>? {
-  var cards = List<Int>()
-  for word in try words { cards.push(try word.to_int()) }
-  cards
+fn parse_numbers(words: List<Str>?) -> List<Int>? {
+  var numbers = List<Int>()
+  for word in try words { numbers.push(try word.to_int()) }
+  numbers
+}
+
+// The numbers after the key on the line `next`, and on any lines that they run on to, since mail
+// wraps a long one. Moves `next` past those lines.
+fn read_numbers(lines: [Str], edit next: Int, key: Str) -> List<Int>? {
+  var numbers = try parse_numbers(values(lines, next, key))
+  loop {
+    next += 1
+    more = parse_numbers(lines.get(next - 1)?.words().list()) else return numbers
+    if more.is_empty() { return numbers }
+    numbers.append(more)
+  }
 }
 
 fn parse(contents: Str) -> SavedGame {
-  lines = contents.lines()
+  text = with_plain_spaces(contents)
+  lines = text.lines()
   if lines.is_empty() or not is_title(lines[0]) { fail BadLine { number: 1, expected: title } }
   pegs = parse_pegs(only_value(lines, 2, "pegs"))
     else fail BadLine { number: 2, expected: "pegs, and then 7, 9, 11 or 13" }
@@ -90,10 +106,19 @@ fn parse(contents: Str) -> SavedGame {
     else fail BadLine { number: 4, expected: "x, and then human, easy, normal or hard" }
   o = parse_seat(only_value(lines, 5, "o"))
     else fail BadLine { number: 5, expected: "o, and then human, easy, normal or hard" }
-  cards = parse_cards(values(lines, 6, "cards"))
+
+  var next = 6
+  cards = read_numbers(lines, edit next, "cards")
     else fail BadLine { number: 6, expected: "cards, and then the number of each" }
-  for at in 6..lines.size {
-    if not lines[at].trim().is_empty() { fail BadLine { number: at + 1, expected: "blank" } }
+  for number in next..=lines.size {
+    if lines[number - 1].trim().is_empty() { continue }
+    expected = if number == next {
+      "blank, or more cards"
+    } else {
+      "blank, as the line before it is"
+    }
+
+    fail BadLine { number, expected }
   }
 
   SavedGame { history: history.replay(pegs, seed, cards), x, o }

@@ -107,7 +107,10 @@ test "anything but those six lines, in order and with valid values, is refused" 
     ("cards 4 1 1 2\n", "", 6),
     ("cards 4 1", "cards 4, 1", 6),
     ("cards", "card", 6),
-    ("1 2\n", "\n1 2\n", 7),
+    ("1 2\n", "\n1 2 and so on\n", 7),
+    ("1 2\n", "\n1 2\nYour turn!\n", 8),
+    ("1 2\n", "\n\n1 2\n", 8),
+    ("1 2\n", "\n1\n\u{a0}\n2\n", 9),
     ("1 2\n", "1 2\n\ncards 2\n", 8),
   )
 
