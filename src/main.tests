@@ -1,4 +1,5 @@
 // These tests run the real main on a simulated machine.
+import tasks
 import server/scenarios { CommandResult, check_concurrent, read_file, run_command, write_file }
 import ./command
 import ./computer { Outlook }
@@ -724,6 +725,32 @@ test "two games can save to one name at once" with scenarios {
     if not is_new { write_file("game.txt", played_file) }
     typed = "save game.txt\n"
     check_concurrent("--seed 1", "--seed 2", first_input: typed, second_input: typed)
+  })
+}
+
+const notes = "Buy more thread.\n"
+
+// Gives the name `game` to another file, or else writes in the one that's there.
+fn arrive(contents: Str, is_moved: Bool) {
+  if is_moved { scenarios.remove_file("game") }
+  write_file("game", contents)
+}
+
+test "notes that take the name during a slow save are left alone" with scenarios {
+  is_moved = each(false, true)
+  with_game(() => {
+    write_file("game", played_file)
+    scenarios.set_disk_fault(:slow(2s))
+    (said, _) = tasks.all(
+      () => answers("--seed 19", "save game\n"),
+      () => {
+        _ = tasks.sleep(1s)
+        arrive(notes, is_moved)
+      },
+    )
+
+    expect said == [["Can't save to game."]]
+    expect read_file("game") == notes
   })
 }
 
