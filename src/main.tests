@@ -1,4 +1,5 @@
 // These tests run the real main on a simulated machine.
+import sim
 import tasks
 import server/scenarios { CommandResult, check_concurrent, read_file, run_command, write_file }
 import ./command
@@ -751,6 +752,41 @@ test "notes that take the name during a slow save are left alone" with scenarios
 
     expect said == [["Can't save to game."]]
     expect read_file("game") == notes
+  })
+}
+
+// After its last look at the old file, `io.update` takes this many file operations to replace it.
+// None of them waits for a sync, and README.md gives them as a limit.
+const last_instant = 5
+
+test "a file that arrives at any step of a save is left alone, but for the last instant"
+    with scenarios {
+  (is_new, is_moved, other) = (each(false, true), each(false, true), each(notes, ""))
+  with_game(() => {
+    var survivals = List<Bool>()
+    for operation in 1..100 {
+      if is_new { scenarios.remove_file("game") } else { write_file("game", played_file) }
+      (said, arrival) = sim.pause_at_file_operation(
+        operation,
+        1m,
+        () => answers("--seed 19", "save game\n"),
+        _ => {
+          was_saved = read_file("game") == dealt_file
+          arrive(other, is_moved)
+          was_saved
+        },
+      )
+
+      if arrival != false { break }  // From here on, the save would come first.
+      has_survived = read_file("game") == other
+      expect said
+        == [[if has_survived { "Can't save to game." } else { "Saved 0 stretches to game." }]]
+      survivals.push(has_survived)
+    }
+
+    // A free name is taken in one step, so there's no such instant.
+    guarded = survivals.size - if is_new { 0 } else { last_instant }
+    expect guarded > 0 and survivals[..guarded] == List.filled(guarded, true)
   })
 }
 
