@@ -25,8 +25,9 @@
 10. After an undo or a load, the game is exactly what playing its cards from the deal gives: thread,
     hands, turn and every triangle's owner. So a saved game resumes just as I left it.
 11. No file can get a card played that the rules would refuse.
-12. A save only replaces a file whose first line is a saved game's. One that fails leaves the old file
-    whole, and loading never changes a file.
+12. A save only replaces a file whose first line is a saved game's. That goes for one that arrives
+    while it's under way too, up to the last instant that README.md gives. A save that fails leaves
+    the old file whole, and loading never changes a file.
 13. `review` never lists a card that `hint hard` named for that turn.
 14. Asking for a hint plays no card, and never costs the turn.
 15. Wrapping a saved game's lines at their spaces, at 30 characters or more, never changes what's

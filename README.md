@@ -111,6 +111,11 @@ and a pass isn't one. A stretch is a person's if its seat is now `human`.
       o normal
       cards 4 1 1 2
 
+  A file that's moved to that name or written there during the save is judged in the same way, since
+  the save looks again once the new game is on the disk. The limit is the instant between that last
+  look and the rename, a few system calls with no sync among them. What another program puts there
+  just then is lost, and so is what it writes later to the old file, if it still has that open.
+
 `--load NAME` resumes a saved game, and never changes the file. `-x` and `-o` override the saved
 seats, but `--pegs` and `--seed` can't go with it. The saved cards stand, whatever the computer would
 choose now, and `moves`, `undo` and `review` reach back to the deal. You can edit the file or get it
@@ -172,8 +177,8 @@ Where the proofs stop:
   9 pegs. A promise only counts once you've played its card, and it's forgotten after a load.
 - They don't cover a file's text. That a saved game reads back as it was left, even once it's wrapped,
   which files are refused, and which first lines count as a saved game's, are only tested.
-- They don't say that the file that a save replaces is still the one that it read. If another program
-  writes to that name during the save, what it wrote can be lost (see REVIEWS.md).
+- They don't say that the file that a save replaces is still the one that it read. That a file which
+  arrives during a save is left alone, up to that last instant, is only tested, at each of its steps.
 
 Checked on every stretch: it only meets the rim at a peg, and only makes a corner with a stretch whose
 pegs alternate with its own.

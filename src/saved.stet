@@ -46,6 +46,17 @@ fn starts_with_title(path: Path) -> Bool {
   reader.read_line(max_title_bytes) is some(line) and is_title(with_plain_spaces(line.utf8_lossy()))
 }
 
+// What to write over a file that holds these bytes, or is missing. Fails if it has to be left
+// alone.
+fn SavedGame.in_place_of(self, found: [u8]?) -> List<u8> {
+  if found is some(bytes) {
+    text = with_plain_spaces(bytes.utf8_lossy())
+    if not is_title(text.lines().first() else "") { fail NotASavedGame {} }
+  }
+
+  @contents().into_bytes()
+}
+
 // Makes a new file, or replaces an earlier saved game.
 pub fn SavedGame.write(self, name: Str) {
   claim before io.update(path: replaced) { last starts_with_title(replaced) returned true }
@@ -55,8 +66,9 @@ pub fn SavedGame.write(self, name: Str) {
   io.save_new(path, @contents()) catch io.Error { reason: :exists, .. } {
     if not starts_with_title(path) { fail NotASavedGame {} }
 
-    // `io.save` would give up if it met another game's `save_new`, but this waits its turn.
-    io.update(path, _ => @contents().into_bytes())
+    // This takes turns with other games' saves. It reads the file once more after the new one is on
+    // the disk, and asks again if it has changed.
+    io.update(path, found => @in_place_of(found))
   }
 }
 
