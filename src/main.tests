@@ -572,6 +572,31 @@ test "save replaces a file that starts with the title, even one that came by mai
   })
 }
 
+test "save leaves notes that are headed with the title, two games, and a card that can't be played"
+    with scenarios {
+  kept: List<(Text, Text)> = [
+    ("notes.txt", "Thread Around the Pegs\nOpen with 4, and keep the 6 for last.\n"),
+    ("two.txt", played_file.repeat(2)),
+    (
+      "bad.txt",
+      "Thread Around the Pegs\npegs 7\nseed 1\nx human\no normal\ncards 1 1 1 2 2 1 3 1 3\n",
+    ),
+  ]
+
+  with_game(() => {
+    for (name, contents) in kept {
+      write_file(name, contents)
+      expect answers("--seed 19", "save {name}\n") == [["Can't save to {name}."]]
+      expect read_file(name) == contents
+    }
+
+    expect run_command("--load notes.txt") == CommandResult {
+      exit_code: 1,
+      stderr: "pegs: can't load notes.txt: line 2 should be pegs, and then 7, 9, 11 or 13\n",
+    }
+  })
+}
+
 test "save leaves any other file alone, and a folder" with scenarios {
   other = each(
     "",
