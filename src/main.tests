@@ -786,7 +786,8 @@ const last_instant = 5
 
 test "a file that arrives at any step of a save is left alone, but for the last instant"
     with scenarios {
-  (is_new, is_moved, other) = (each(false, true), each(false, true), each(notes, ""))
+  (is_new, is_moved) = (each(false, true), each(false, true))
+  other = each(notes, "", "{played_file}{notes}")
   with_game(() => {
     var survivals = List<Bool>()
     for operation in 1..100 {

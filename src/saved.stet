@@ -49,6 +49,11 @@ fn starts_with_title(path: Path) -> Bool {
 // What to write over a file that holds these bytes, or is missing. Fails if it has to be left
 // alone.
 fn SavedGame.in_place_of(self, found: [u8]?) -> List<u8> {
+  // It only gives up text that has just been read as a whole saved game, as `load` would read it.
+  claim if succeeds and found is some(bytes) {
+    any parse(text) returned _ { bytes.utf8() == text }
+  }
+
   if found is some(bytes) {
     text = with_plain_spaces(bytes.utf8_lossy())
     if not is_title(text.lines().first() else "") { fail NotASavedGame {} }

@@ -144,3 +144,17 @@ test "a damaged file is refused, or gives a game that saves and reads back" (at:
   game = parse("{plain[..cut]}{piece}{plain[cut + 1..]}") catch _ { return }
   expect parse(game.contents()) == game
 }
+
+test "a save replaces a damaged game just if it would still load" (at: u8, cut: u8, piece: [u8]) {
+  start = Int(at) % (plain.size + 1)
+  end = min(start + Int(cut) % 4, plain.size)
+  added = each(piece, each("", " ", "\u{a0}", "\n", "2", plain[..]).bytes)
+  damaged = concat([plain[..start], added, plain[end..]])
+  Fs.files["game"] = damaged
+
+  var does_load = true, is_saved = true
+  _ = load("game") catch _ { does_load = false }
+  dealt(2).write("game") catch _ { is_saved = false }
+  expect is_saved == does_load
+  expect Fs.files["game"] == if does_load { dealt(2).contents().into_bytes() } else { damaged }
+}
