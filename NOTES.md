@@ -25,9 +25,9 @@
 10. After an undo or a load, the game is exactly what playing its cards from the deal gives: thread,
     hands, turn and every triangle's owner. So a saved game resumes just as I left it.
 11. No file can get a card played that the rules would refuse.
-12. A save only replaces a file whose first line is a saved game's. That goes for one that arrives
-    while it's under way too, up to the last instant that README.md gives. A save that fails leaves
-    the old file whole, and loading never changes a file.
+12. A save only replaces a file that `--load` would accept. That goes for one that arrives while it's
+    under way too, up to the last instant that README.md gives. A save that fails leaves the old file
+    whole, and loading never changes a file.
 13. `review` never lists a card that `hint hard` named for that turn.
 14. Asking for a hint plays no card, and never costs the turn.
 15. Wrapping a saved game's lines at their spaces, at 30 characters or more, never changes what's
@@ -70,9 +70,8 @@
 - `review` lists each person's card that ranks below `hard`'s choice, as soon as it's found, with the
   exact rank of both. A finished draw reads `level`.
 - A save holds the seats as they are now. Its name can be any path, and no folder is made for it.
-- A file's first line is judged the same way for replacing it as for loading it, so a game that came
-  by mail can be saved over. An empty file, a folder, a pipe or a device is never replaced, nor is a
-  file whose first line runs past 4,096 bytes.
+- A game that came by mail can be saved over. A pipe or a device is never replaced, whatever it would
+  give, nor is a file whose first line runs past 4,096 bytes.
 - Games that save to one name at once take turns, and the last one stays.
 - A loaded file may have Windows line ends, a byte-order mark, extra spaces or tabs around any word,
   and blank lines or no line end at its end. A blank line anywhere else is refused, and so is a word

@@ -101,8 +101,8 @@ and a pass isn't one. A stretch is a person's if its seat is now `human`.
 
        12  X played 5 (loses by 1), but 1 was better (11 ahead).
 
-- `save NAME` writes the game to that file. It only replaces a file whose first line is the one
-  below. If it won't or can't write, it says so, any old file stays whole, and the game goes on.
+- `save NAME` writes the game to that file. It only replaces a file that `--load` would accept. If it
+  won't or can't write, it says so, any old file stays whole, and the game goes on.
 
       Thread Around the Pegs
       pegs 9
@@ -161,8 +161,8 @@ Proved, for every game:
 - A hint picks the card of the level that you asked for, with one exception. If `hint` is keeping a
   win that `hard` promised, and `normal`'s card can't force it within `hard`'s look, it picks `hard`'s.
 - When a hint is keeping a promised win, that win is still sure after its card, and at least as wide.
-- Before a save replaces a file, it has read the first line and taken it for a saved game's. Loading
-  never changes a file.
+- A save's check of the file that it would replace only passes if the reader that `--load` uses accepts
+  the whole of it. Loading never changes a file.
 
 Where the proofs stop:
 - They take the geometry as it comes. Which regions a stretch passes through, and the shapes of the
@@ -176,9 +176,10 @@ Where the proofs stop:
   is only tested, by following every mix of the two hints against every reply, in some games on 7 and
   9 pegs. A promise only counts once you've played its card, and it's forgotten after a load.
 - They don't cover a file's text. That a saved game reads back as it was left, even once it's wrapped,
-  which files are refused, and which first lines count as a saved game's, are only tested.
-- They don't say that the file that a save replaces is still the one that it read. That a file which
-  arrives during a save is left alone, up to that last instant, is only tested, at each of its steps.
+  and which files are refused, are only tested.
+- They don't say that a save makes its check on the file that's there at the end. That it does, up to
+  that last instant, is only tested, with a file that arrives at each of its steps. So is that a save
+  does replace a game that would load.
 
 Checked on every stretch: it only meets the rim at a peg, and only makes a corner with a stretch whose
 pegs alternate with its own.

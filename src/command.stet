@@ -65,7 +65,7 @@ pub const help = """
     undo       take back the latest stretch that's a person's, and all after it
     undo 7     do the same from stretch 7, if it's a person's
     review     list each card of a person's that hard would have bettered
-    save NAME  write the game to a new file, or over an earlier saved game
+    save NAME  write the game to a new file, or over one that --load would accept
     hint       ask what the computer would play at normal, which is quick
     hint hard  ask what hard would play: slower, but review never lists its card
     help       show this (or h, or ?)

@@ -557,12 +557,11 @@ test "save takes any path, and counts one stretch in the singular" with scenario
   })
 }
 
-test "save replaces a file that starts with the title, even one that came by mail" with scenarios {
+test "save replaces a saved game, even one that came by mail" with scenarios {
   earlier = each(
     played_file,
-    "Thread Around the Pegs",
-    "Thread Around the Pegs\r\npegs 8\r\n",
-    "\u{feff} Thread  Around the Pegs \n",
+    "Thread Around the Pegs\r\npegs 9\r\nseed 19\r\nx human\r\no normal\r\ncards 4 1\r\n1 2\r\n\r\n",
+    "\u{feff} {played_file.replace(" ", " \u{a0}")}",
   )
 
   with_game(() => {
@@ -605,6 +604,9 @@ test "save leaves any other file alone, and a folder" with scenarios {
     "# Thread Around the Pegs\n",
     "thread around the pegs\n",
     "Thread Around\nthe Pegs\n",
+    "Thread Around the Pegs",
+    "Thread Around the Pegs\r\npegs 8\r\n",
+    "\u{feff} Thread  Around the Pegs \n",
     "no line end ".repeat(1000),
   )
 

@@ -38,6 +38,7 @@ fn with_plain_spaces(text: Str) -> Text { text.replace("\u{a0}", " ") }
 
 fn is_title(line: Str) -> Bool { line.words().list().join(" ") == title }
 
+// A quick look, which rules out most other files without reading them whole.
 fn starts_with_title(path: Path) -> Bool {
   // A pipe or a device isn't even read, since that could wait for ever.
   if io.stat(path)?.kind != :file { return false }
@@ -54,10 +55,7 @@ fn SavedGame.in_place_of(self, found: [u8]?) -> List<u8> {
     any parse(text) returned _ { bytes.utf8() == text }
   }
 
-  if found is some(bytes) {
-    text = with_plain_spaces(bytes.utf8_lossy())
-    if not is_title(text.lines().first() else "") { fail NotASavedGame {} }
-  }
+  if found is some(bytes) { _ = parse(bytes.utf8() else fail NotASavedGame {}) }
 
   @contents().into_bytes()
 }
