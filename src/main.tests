@@ -937,3 +937,29 @@ test "a promise outlasts an undo, and can be asked for again after a load" with 
     expect resumed[1] == [hard_promise] and resumed[4] == [promise_kept]
   })
 }
+
+test "hint keeps a win on the turn that it's promised, even after an undo" with scenarios {
+  promise: Text = "Try 2. It wins for O against any reply, by at least 12."
+  with_game(() => {
+    expect hints_for(2, "3 3 4 hint hint\thard hint 2 undo hint")
+      == ["Try 4. Looking up to 6 stretches on, it leaves O 5 ahead.", promise, promise, promise]
+  })
+}
+
+test "the win stays owed if hint names another card that can force it" with scenarios {
+  with_game(() => {
+    typed = "4 3 3 hint\thard hint 3 3 hint 1 1 hint 1 1 hint 3 hint 4 4 2 hint 2"
+    expect hints_for(0, typed) == [
+      "Try 1. It wins for O against any reply, by at least 2.",
+      "Try 3. Looking up to 6 stretches on, it leaves O 7 ahead.",
+      "Try 1. It wins for O against any reply, by at least 2.",
+      "Try 1. Looking up to 6 stretches on, it leaves O 3 ahead.",
+      "Try 3. It wins for O against any reply, by at least 2.",
+      "Try 4. It wins for O against any reply, by at least 2.",
+      "Try 2. It wins for O against any reply, by at least 2.",
+    ]
+
+    expect transcript("--pegs 7 --seed 0 -o human", typing(typed))
+      .has("Final score: X 13, O 15. O wins.")
+  })
+}
