@@ -17,37 +17,50 @@ fn History.after(self, card: Card) -> History {
   next
 }
 
-// The player's worst final lead, if they follow a hint at any of these depths on each turn, and
-// their opponent tries every card. Every promise on the way has to be kept.
-fn worst_ending(adviser: Hints, history: History, player: Player, depths: [Size]) -> Int {
+// The depths of the hints that a player asks for on one turn, before they play the last one's card.
+type Asking = List<Size>
+
+const only_normal: List<Asking> = [[normal_depth]]
+const either_hint: List<Asking> = [[normal_depth], [hard_depth]]
+const both_hints: List<Asking> = [[hard_depth, normal_depth], [normal_depth, hard_depth]]
+
+// The player's worst final lead, if they ask in any of these ways on each turn, and their opponent
+// tries every card. Every promise on the way has to be kept.
+fn worst_ending(adviser: Hints, history: History, player: Player, ways: [Asking]) -> Int {
   game = history.game
   if game.turn is none {
     return game.board.score(player) - game.board.score(player.opponent())
   }
 
   if game.turn != player {
-    endings = game.moves().map(card => worst_ending(adviser, history.after(card), player, depths))
+    endings = game.moves().map(card => worst_ending(adviser, history.after(card), player, ways))
     return endings.sorted()[0]
   }
 
-  endings = depths.map(depth => {
+  endings = ways.map(depths => {
     var asked = adviser
-    (card, promise) = asked.read(history, depth)
-    ending = worst_ending(asked, history.after(card), player, depths)
-    if promise is some(margin) { expect ending >= margin }
+    answers = depths.map(depth => asked.read(history, depth))
+    (card, _) = answers[answers.size - 1]
+    ending = worst_ending(asked, history.after(card), player, ways)
+    for (_, promise) in answers {
+      if promise is some(margin) { expect ending >= margin }
+    }
+
     ending
   })
 
   endings.sorted()[0]
 }
 
-// Asks for a hint on each turn of a random game, and follows up each win that's promised.
-fn expect_promises_kept(pegs: PegCount, seed: Int, first_depth: Size, later_depths: [Size]) {
+// Asks for a hint on each turn of a random game, and follows up each win that's promised, both by
+// playing its card and by asking again first.
+fn expect_promises_kept(pegs: PegCount, seed: Int, first_depth: Size, ways: [Asking]) {
   var history = History.new(pegs, seed), rng = random.new(seed)
   while history.game.turn is some(player) {
     var adviser = Hints.new()
     if adviser.read(history, first_depth) is (card, some(margin)) {
-      expect worst_ending(adviser, history.after(card), player, later_depths) >= margin >= 1
+      expect worst_ending(adviser, history.after(card), player, ways) >= margin >= 1
+      expect worst_ending(adviser, history, player, ways) >= margin
     }
 
     card = rng.choice(history.game.moves()) else panic("whoever has the turn has a card")
@@ -56,23 +69,27 @@ fn expect_promises_kept(pegs: PegCount, seed: Int, first_depth: Size, later_dept
 }
 
 test "the hints keep a promised win, whatever the opponent plays" (seed: Int) {
-  expect_promises_kept(each(7, 9), seed, normal_depth, [normal_depth])
+  expect_promises_kept(each(7, 9), seed, normal_depth, only_normal)
 }
 
 test "so does any mix of hint and hint hard" (seed: Int) {
-  expect_promises_kept(7, seed, each(normal_depth, hard_depth), [normal_depth, hard_depth])
+  expect_promises_kept(7, seed, each(normal_depth, hard_depth), either_hint)
+}
+
+test "so does asking for both on one turn, in either order" (seed: Int) {
+  expect_promises_kept(7, seed, each(normal_depth, hard_depth), only_normal + both_hints)
 }
 
 // In each of these games, normal's own cards would fail to win after one of hard's promises.
 test "so does any mix on 9 pegs" {
-  expect_promises_kept(9, each(0, 5, 19, 24), hard_depth, [normal_depth, hard_depth])
+  expect_promises_kept(9, each(0, 5, 19, 24), hard_depth, either_hint)
 }
 
 test "a promised margin can be all that the opponent allows" {
   history = replay(7, 4, [3, 1, 2, 4, 4])
   var adviser = Hints.new()
   expect adviser.read(history, normal_depth) == (4, some(4))
-  expect worst_ending(adviser, history, :o, [normal_depth]) == 4
+  expect worst_ending(adviser, history, :o, only_normal) == 4
 }
 
 // On 7 pegs with seed 6, hard promises O a win by 4 after 3 4 4, if O plays 4.
