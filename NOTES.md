@@ -1,11 +1,6 @@
 # Notes
 
 ## Open questions
-- May `hint` alone ever give `hard`'s answer? You asked that it still ask `normal`, but `normal` can
-  throw away a win that `hint hard` promised, which breaks rule 9. With `--pegs 7 --seed 6 -o human`,
-  after 3 4 4, O is promised a win by 4, and could then lose by 2. So the rule is kept, and on just
-  such a turn `hint` answers as `hint hard` does. If you'd rather it never did, rule 9 has to ask
-  for `hint hard` on every turn after its promise.
 - Should a saved game remember a promised win? The file was to stay as it is, so it doesn't, and rule
   9 stops short there. After a load, ask `hint hard` once more, and the promise holds again.
 
@@ -55,10 +50,12 @@
   and names `hard`'s. By that card's rank, a hint gives the margin that the card is sure to win by, or
   the lead that it leaves, or says that every card loses against the best replies. `hint` followed by
   anything but `hard` isn't a command.
-- A win that `hard` promises is owed to me once I play its card, and for as long as each card of mine
-  is one that a later hint named for that turn, or the only one that I could play. An undo doesn't
-  forget what was named. While a win is owed, `hint` answers as `hint hard` does if `normal`'s card
-  can't force that margin within `hard`'s look.
+- A win that `hard` promises is owed to me from that moment, and for as long as each card of mine is
+  one that this hint or a later one named for that turn, or the only one that I could play. While a
+  win is owed, `hint` answers as `hint hard` does if `normal`'s card can't force that margin within
+  `hard`'s look. If two margins are owed, the wider counts.
+- An undo doesn't forget what was named. If it goes back to before the turn of a promise, that win is
+  owed again once the same cards lead to that turn.
 - The picture stays rough, and never hides thread under a mark. A triangle with no room for a letter
   has no mark, and `regions` gives its owner.
 - `moves`, `undo`, `review` and `save` work on a finished star too, and none costs a turn. Stretches

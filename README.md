@@ -81,10 +81,11 @@ leaves, or says that it's sure to win, or that every card loses:
     Try 4. It wins for O against any reply, by at least 2.
     Try 4. Against the best replies, X loses whichever card is played.
 
-If a hint says that a card wins, play it and follow either hint on each turn where you have a choice,
-and you'll win by at least that much. `hard` can promise a win that's too far off for `normal` to see,
-so on a turn where `normal`'s card would give it up, `hint` answers as `hint hard` does. That promise
-outlasts an undo, but it isn't saved with the game, so ask `hint hard` again after a load.
+If a hint says that a card wins, follow either hint from then on, wherever you have a choice, and
+you'll win by at least that much. `hard` can promise a win that's too far off for `normal` to see. So
+on that turn and later ones, `hint` gives `normal`'s answer if its card can force that margin within
+`hard`'s look, and otherwise `hard`'s. That promise outlasts an undo, but it isn't saved with the
+game, so ask `hint hard` again after a load.
 
 ## Taking back, reviewing and saving
 
@@ -174,7 +175,7 @@ Where the proofs stop:
   at `hard`'s depth and prints what it finds.
 - They don't cover which win a hint should be keeping. Remembering `hard`'s promises from turn to turn
   is only tested, by following every mix of the two hints against every reply, in some games on 7 and
-  9 pegs. A promise only counts once you've played its card, and it's forgotten after a load.
+  9 pegs. A promise is forgotten after a load.
 - They don't cover a file's text. That a saved game reads back as it was left, even once it's wrapped,
   and which files are refused, are only tested.
 - They don't say that a save makes its check on the file that's there at the end. That it does, up to

@@ -71,8 +71,9 @@ pub const help = """
     help       show this (or h, or ?)
     quit       leave the game (or q)
 
-  A hint doesn't cost a turn. If hint hard says that a card wins, play it and go
-  on following either hint. Where normal would give that win up, hint asks hard.
+  A hint doesn't cost a turn. If a hint says that a card wins, follow either
+  hint from then on. Where normal would give that win up, even on the turn that
+  it's promised, hint asks hard.
 
   A stretch is a person's if its seat is now human. Moves, undo, review and save
   don't cost a turn, and also work on a finished star. To resume a saved game,

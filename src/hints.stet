@@ -27,6 +27,11 @@ fn Hints.owed(self, history: History) -> Int {
     }
   }
 
+  // A win is owed from the moment that it's promised, before its card is played.
+  for card in history.game.moves() {
+    margin = max(margin, @promises.get(cards[..] + [card]) else 0)
+  }
+
   margin
 }
 

@@ -95,8 +95,9 @@ test "a promised margin can be all that the opponent allows" {
 // On 7 pegs with seed 6, hard promises O a win by 4 after 3 4 4, if O plays 4.
 test "a win is owed to whoever plays the hints' cards, or has no other" {
   var adviser = Hints.new()
-  expect adviser.read(replay(7, 6, [3, 4, 4]), hard_depth) == (4, some(4))
   expect adviser.owed(replay(7, 6, [3, 4, 4])) == 0
+  expect adviser.read(replay(7, 6, [3, 4, 4]), hard_depth) == (4, some(4))
+  expect adviser.owed(replay(7, 6, [3, 4, 4])) == 4
   expect adviser.owed(replay(7, 6, [3, 4, 4, 4])) == 0  // It's X's turn.
   expect adviser.owed(replay(7, 6, [3, 4, 4, 4, 4])) == 4
 
