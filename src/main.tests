@@ -963,3 +963,34 @@ test "the win stays owed if hint names another card that can force it" with scen
       .has("Final score: X 13, O 15. O wins.")
   })
 }
+
+test "a promise outlasts a load, whether its card was played or not" with scenarios {
+  with_game(() => {
+    typed = typing("3 4 4 hint_hard save_before.txt 4 save_after.txt")
+    expect answers("--pegs 7 --seed 6 -o human", typed)[3] == [hard_promise]
+    expect answers("--load before.txt", typing("4 4 hint"))[2] == [promise_kept]
+
+    later = typing("4 hint 2 2 hint 2 2 hint 2 1 hint 1 1 hint 3 undo_4 4 4 hint")
+    lines = transcript("--load after.txt", later)
+    expect lines.filter(line => line.starts_with("Try") or line.starts_with("Final")) == [
+      promise_kept,
+      "Try 2. Looking up to 6 stretches on, it leaves O 3 behind.",
+      promise_kept,
+      "Try 1. It wins for O against any reply, by at least 4.",
+      "Try 3. It wins for O against any reply, by at least 4.",
+      "Final score: X 12, O 16. O wins.",
+      promise_kept,
+    ]
+  })
+}
+
+// The second review found this. Following hint hard once trades normal's promise for a wider one.
+test "so does a win that plain hint promised first" with scenarios {
+  with_game(() => {
+    typed = typing("1 3 3 1 4 6 6 4 2 2 2 6 4 1 hint 2 2 hint_hard 1 save_game.txt hint")
+    said = answers("--seed 296 -o human", typed)
+    expect said[14] == ["Try 2. It wins for O against any reply, by at least 12."]
+    expect said[17] == ["Try 1. It wins for O against any reply, by at least 25."]
+    expect answers("--load game.txt", "hint\n") == [said[20]]
+  })
+}
