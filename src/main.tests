@@ -1,4 +1,5 @@
 // These tests run the real main on a simulated machine.
+import random
 import sim
 import tasks
 import server/scenarios { CommandResult, check_concurrent, read_file, run_command, write_file }
@@ -992,5 +993,47 @@ test "so does a win that plain hint promised first" with scenarios {
     expect said[14] == ["Try 2. It wins for O against any reply, by at least 12."]
     expect said[17] == ["Try 1. It wins for O against any reply, by at least 25."]
     expect answers("--load game.txt", "hint\n") == [said[20]]
+  })
+}
+
+// What two people might type on 7 pegs. They often ask hard and take its card, and now and then
+// undo.
+fn drawn_lines(seed: Int) -> List<Text> {
+  var record = History.new(7, seed), rng = random.new(seed), lines = List<Text>()
+  while lines.size < 200 {
+    if record.game.turn is none or (not record.plays.is_empty() and rng.below(5) == 0) {
+      stretch = 1 + rng.below(record.plays.size)
+      record.take_back(stretch)
+      lines.push("undo {stretch}\n")
+    }
+
+    if rng.below(3) == 0 { lines.push("hint hard\n") }
+    lines.push("hint\n")
+    card = if rng.below(3) > 0 {
+      computer.choose(record.game, 12).card
+    } else {
+      rng.choice(record.game.moves()) else panic("whoever has the turn has a card")
+    }
+
+    if record.game.refusal(card) is not none { panic("the test played a card that it can't") }
+    record.play(card)
+    lines.push("{card}\n")
+  }
+
+  lines
+}
+
+test "saving and loading, at any point, changes no later answer" (seed: Int, part: u8)
+    with scenarios {
+  lines = drawn_lines(seed)
+  with_game(() => {
+    options = "--pegs 7 --seed {seed} -o human"
+    _ = answers(options, "save game\n")
+    var resumed = List<List<Text>>()
+    for sitting in lines.chunks(2 + Int(part) % 20) {
+      resumed.extend(answers("--load game", "{sitting.join("")}save game\n")[..sitting.size])
+    }
+
+    expect resumed == answers(options, lines.join(""))
   })
 }
