@@ -1,9 +1,5 @@
 # Notes
 
-## Open questions
-- Should a saved game remember a promised win? The file was to stay as it is, so it doesn't, and rule
-  9 stops short there. After a load, ask `hint hard` once more, and the promise holds again.
-
 ## Rules that must always hold
 1. No pair of pegs is joined twice, in either direction.
 2. Two stretches cross exactly when their four pegs alternate around the ring.
@@ -15,11 +11,13 @@
 8. If the computer can force a win within its look, it plays a card that forces one. It never plays
    into a loss that it can see when another card avoids that.
 9. When a hint says that a card wins, and I go on following the hints, I win by at least that much,
-   whatever my opponent plays. That's so for any mix of `hint` and `hint hard`, though a promise of
-   `hard`'s has to be asked for again after a load.
+   whatever my opponent plays. That's so for any mix of `hint` and `hint hard`, through any undo, save
+   and load.
 10. After an undo or a load, the game is exactly what playing its cards from the deal gives: thread,
-    hands, turn and every triangle's owner. So a saved game resumes just as I left it.
-11. No file can get a card played that the rules would refuse.
+    hands, turn and every triangle's owner. So a saved game resumes just as I left it, and every hint
+    answers as it would have if I'd played straight on.
+11. No file can get a card played that the rules would refuse, or make a hint claim a win that isn't
+    sure.
 12. A save only replaces a file that `--load` would accept. That goes for one that arrives while it's
     under way too, up to the last instant that README.md gives. A save that fails leaves the old file
     whole, and loading never changes a file.
@@ -74,6 +72,9 @@
   and blank lines or no line end at its end. A blank line anywhere else is refused, and so is a word
   in the wrong case. Its seats have to be valid even where `-x` or `-o` overrides them. The no-break
   space is U+00A0, and other Unicode spaces are refused.
+- A file's promise is refused, with its line, unless its margin is above 0 and its cards can be played
+  from the deal. Loading doesn't search to see if it's true. Where a false one is owed, `hint` gives
+  `hard`'s answer.
 - The saved cards stand, whatever the computer would choose now. A whole number that's no card of the
   deck is refused like any other card that isn't in the hand, with its stretch.
 - A finished star can still be looked at. `quit` or the end of the input exits with 0, finished or

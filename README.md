@@ -84,8 +84,8 @@ leaves, or says that it's sure to win, or that every card loses:
 If a hint says that a card wins, follow either hint from then on, wherever you have a choice, and
 you'll win by at least that much. `hard` can promise a win that's too far off for `normal` to see. So
 on that turn and later ones, `hint` gives `normal`'s answer if its card can force that margin within
-`hard`'s look, and otherwise `hard`'s. That promise outlasts an undo, but it isn't saved with the
-game, so ask `hint hard` again after a load.
+`hard`'s look, and otherwise `hard`'s. That promise outlasts an undo, and is saved with the game, so
+after a load every hint answers as if you'd played straight on.
 
 ## Taking back, reviewing and saving
 
@@ -112,6 +112,14 @@ and a pass isn't one. A stretch is a person's if its seat is now `human`.
       o normal
       cards 4 1 1 2
 
+  Those six lines are all, unless `hard` has promised a win. Then two more follow for each card that a
+  hint named while a win was owed, even one that you haven't played or have taken back. They give the
+  margin, and the cards from the deal up to that one. The win is owed to whoever is to play that card.
+  Editing them can't make a hint claim a win that isn't sure.
+
+      promise 4
+      after 3 4 4 4
+
   A file that's moved to that name or written there during the save is judged in the same way, since
   the save looks again once the new game is on the disk. The limit is the instant between that last
   look and the rename, a few system calls with no sync among them. What another program puts there
@@ -121,10 +129,10 @@ and a pass isn't one. A stretch is a person's if its seat is now `human`.
 seats, but `--pegs` and `--seed` can't go with it. The saved cards stand, whatever the computer would
 choose now, and `moves`, `undo` and `review` reach back to the deal. You can edit the file or get it
 by mail, since Windows line ends, extra spaces, no-break spaces and blank lines at the end make no
-difference. The cards may run on over the lines straight after theirs, broken at any space, so
-wrapping the file at 30 characters or more does no harm. If it can't be read, has other text, has
-cards after a blank line or has a card that can't be played, the program says why, with the line or
-the stretch, and exits with 1.
+difference. The game's cards, and a promise's, may run on over the lines straight after theirs, broken
+at any space, so wrapping the file at 30 characters or more does no harm. If it can't be read, has
+other text, has anything after a blank line or has a card that can't be played, the program says why,
+with the line or the stretch, and exits with 1.
 
 ## What's proved, and what's tested
 
@@ -175,7 +183,7 @@ Where the proofs stop:
   at `hard`'s depth and prints what it finds.
 - They don't cover which win a hint should be keeping. Remembering `hard`'s promises from turn to turn
   is only tested, by following every mix of the two hints against every reply, in some games on 7 and
-  9 pegs. A promise is forgotten after a load.
+  9 pegs. So is that a save and a load change no later hint, in long sessions on 7 pegs.
 - They don't cover a file's text. That a saved game reads back as it was left, even once it's wrapped,
   and which files are refused, are only tested.
 - They don't say that a save makes its check on the file that's there at the end. That it does, up to

@@ -73,9 +73,10 @@ pub const help = """
 
   A hint doesn't cost a turn. If a hint says that a card wins, follow either
   hint from then on. Where normal would give that win up, even on the turn that
-  it's promised, hint asks hard.
+  it's promised, hint asks hard. A promise outlasts an undo, a save and a load.
 
   A stretch is a person's if its seat is now human. Moves, undo, review and save
   don't cost a turn, and also work on a finished star. To resume a saved game,
-  start the program with --load NAME, and add -x or -o to change a seat.
+  start the program with --load NAME, and add -x or -o to change a seat. It
+  still loads if mail has wrapped its lines.
   """

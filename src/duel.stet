@@ -11,7 +11,7 @@ import ./report
 import ./ring { Card }
 import ./saved { SavedGame }
 
-pub data Duel { history: History, x: Seat, o: Seat, style: Style }
+pub data Duel { history: History, adviser: Hints, x: Seat, o: Seat, style: Style }
 
 fn Duel.seat(self, player: Player) -> Seat {
   match player {
@@ -170,7 +170,7 @@ fn Duel.review(self) {
 }
 
 fn Duel.save(self, name: Str) {
-  SavedGame { history: @history, x: @x, o: @o }.write(name) catch _ {
+  SavedGame { history: @history, adviser: @adviser, x: @x, o: @o }.write(name) catch _ {
     Console.print("Can't save to {name}.")
     return
   }
@@ -183,7 +183,7 @@ pub fn Duel.run(edit self) {
   @play_computers()
   @show()
 
-  var input = io.stdin(), adviser = Hints.new()
+  var input = io.stdin()
   loop {
     Console.print(@prompt())
     line = input.read_line() else break
@@ -197,8 +197,8 @@ pub fn Duel.run(edit self) {
       some(:review) => @review()
       some(:save(some(name))) => @save(name)
       some(:save(none)) => Console.print("Type save and a file's name.")
-      some(:hint) => Console.print(adviser.ask(@history, normal_depth))
-      some(:hint_hard) => Console.print(adviser.ask(@history, hard_depth))
+      some(:hint) => Console.print(@adviser.ask(@history, normal_depth))
+      some(:hint_hard) => Console.print(@adviser.ask(@history, hard_depth))
       some(:help) => Console.print(command.help)
       some(:quit) => break
       none => Console.print("That isn't a card's number or a command. Type help to see them.")

@@ -9,12 +9,19 @@ import ./ring { Card }
 pub const normal_depth = Seat.normal.depth else panic("normal is one of the computer's levels")
 pub const hard_depth = Seat.hard.depth else panic("hard is one of the computer's levels")
 
+pub type Margin = Int where it >= 1
+
 // Hard can promise a win that's too far off for normal to see, so later hints have to be told of
 // it. Each key is a game's cards, ending with one that a hint named, and its value is the margin
 // that's owed to whoever plays that card. Nothing is removed, so a promise outlasts an undo.
-pub type Hints { promises: Map<List<Card>, Int> }
+pub type Hints { pub readonly promises: Map<List<Card>, Margin> }
 
 pub fn Hints.new() -> Hints { Hints { promises: Map() } }
+
+pub fn Hints.remember(edit self, cards: [Card], margin: Margin) {
+  edit widest = @promises.get_or_insert(cards, margin)
+  widest = max(widest, margin)
+}
 
 // The margin that the player to move was promised and has followed the hints for since, or else 0.
 fn Hints.owed(self, history: History) -> Int {
@@ -92,9 +99,7 @@ pub fn Hints.ask(edit self, history: History, depth: Size) -> Text {
   player = history.game.turn else return "There's nothing left to play."
   advice = advise(history.game, depth, @owed(history))
   card = advice.choice.card
-
-  edit promise = @promises.get_or_insert(history.plays.map(play => play.card) + [card], 0)
-  promise = max(promise, advice.promise)
+  if advice.promise > 0 { @remember(history.cards() + [card], advice.promise) }
   "Try {card}. {forecast(player, advice.choice.outlook, advice.depth)}"
 }
 

@@ -38,6 +38,8 @@ pub fn History.new(pegs: PegCount, seed: Int) -> History {
   History { seed, plays: [], game: deal(pegs, seed) }
 }
 
+pub fn History.cards(self) -> List<Card> { @plays.map(play => play.card) }
+
 pub fn History.play(edit self, card: Card) {
   proved require @game.refusal(card) is none
   claim identical(@game, (old @game).after(card))

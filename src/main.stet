@@ -2,6 +2,7 @@ import cli
 import io
 import system
 import ./duel { Duel }
+import ./hints { Hints }
 import ./history { History }
 import ./player { Seat }
 import ./ring { PegCount }
@@ -29,7 +30,7 @@ fn main() -> u8 {
     }
   } else {
     history = History.new(options.pegs else 9, options.seed else Random.below(10_000))
-    SavedGame { history, x: :human, o: :normal }
+    SavedGame { history, adviser: Hints.new(), x: :human, o: :normal }
   }
 
   (history, x, o) = (start.history, options.x else start.x, options.o else start.o)
@@ -40,7 +41,7 @@ fn main() -> u8 {
   }
 
   style = if options.ascii { picture.Style.ascii } else { picture.Style.braille }
-  var session = Duel { history, x, o, style }
+  var session = Duel { history, adviser: start.adviser, x, o, style }
   session.run()
   0
 }

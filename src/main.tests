@@ -711,7 +711,7 @@ test "a file that can't be loaded is named, and nothing else is printed" with sc
       "at stretch 3, 4 can't be played: it isn't in your hand",
     ),
     ("Buy more thread.\n", "line 1 should be Thread Around the Pegs"),
-    ("{played_file}Your turn!\n", "line 7 should be blank, or more cards"),
+    ("{played_file}Your turn!\n", "line 7 should be blank, more cards or a promise"),
     ("{played_file}\n2 2\n", "line 8 should be blank, as the line before it is"),
     (played_file.replace("pegs 9", "pegs 8"), "line 2 should be pegs, and then 7, 9, 11 or 13"),
   )
@@ -856,7 +856,7 @@ test "hint hard sees O's win in a loaded game, and has nothing to say once it's 
     write_file("game.txt", saved_text)
     said = answers("--load game.txt", typing("hint_hard save_again 4 4 hint_hard 2 hint_hard"))
     expect said[0] == ["Try 4. It wins for O against any reply, by at least 2."]
-    expect read_file("again") == saved_text
+    expect read_file("again") == "{saved_text}promise 2\nafter 2 2 2 4 4 4 4 4\n"
     expect said[4] == ["Try 2. It wins for O against any reply, by at least 2."]
     expect said[5].has("Final score: X 5, O 7. O wins.")
     expect said[6] == ["There's nothing left to play."]
@@ -927,7 +927,8 @@ test "hint only differs from normal where normal would give up hard's promise" w
   })
 }
 
-test "a promise outlasts an undo, and can be asked for again after a load" with scenarios {
+test "a promise outlasts an undo, and is the same if it's asked for again after a load"
+    with scenarios {
   with_game(() => {
     typed = typing("3 4 4 hint_hard 4 4 4 undo hint undo_1 3 4 4 4 4 hint save_game.txt")
     said = answers("--pegs 7 --seed 6 -o human", typed)
@@ -1035,5 +1036,26 @@ test "saving and loading, at any point, changes no later answer" (seed: Int, par
     }
 
     expect resumed == answers(options, lines.join(""))
+  })
+}
+
+test "a game is saved as six lines unless hard has promised a win" with scenarios {
+  with_game(() => {
+    // Hard sees no win for X here, and it's only normal that promises one to O.
+    said = answers("--pegs 7 --seed 4 -o human", typing("hint_hard 3 1 2 4 4 hint save_game.txt"))
+    expect said[6] == ["Try 4. It wins for O against any reply, by at least 4."]
+    expect read_file("game.txt")
+      == "Thread Around the Pegs\npegs 7\nseed 4\nx human\no human\ncards 3 1 2 4 4\n"
+  })
+}
+
+test "a file with no promise loads with nothing owed" with scenarios {
+  with_game(() => {
+    write_file(
+      "game",
+      "Thread Around the Pegs\npegs 7\nseed 6\nx human\no human\ncards 3 4 4 4 4\n",
+    )
+    expect answers("--load game", "hint\n")
+      == [["Try 4. Looking up to 6 stretches on, it leaves O 5 ahead."]]
   })
 }

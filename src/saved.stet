@@ -1,12 +1,13 @@
 // A saved game's file, which people edit by hand and send by mail.
 import io
 import system
+import ./hints { Hints, Margin }
 import ./history { History, RefusedCard }
 import ./player { Seat }
 import ./report
-import ./ring { PegCount }
+import ./ring { Card, PegCount }
 
-pub data SavedGame { history: History, x: Seat, o: Seat }
+pub data SavedGame { history: History, adviser: Hints, x: Seat, o: Seat }
 
 const title = "Thread Around the Pegs"
 
@@ -20,16 +21,18 @@ data BadLine { number: Int, expected: Text }
 
 pub data CantLoad { why: Text }
 
+fn listed(cards: [Card]) -> Text { cards.map(card => " {card}").join("") }
+
 fn SavedGame.contents(self) -> Text {
-  cards = @history.plays.map(play => " {play.card}").join("")
+  promises = @adviser.promises.map((cards, margin) => "promise {margin}\nafter{listed(cards)}\n")
   """
     {title}
     pegs {@history.game.board.pegs}
     seed {@history.seed}
     x {@x.name}
     o {@o.name}
-    cards{cards}
-
+    cards{listed(@history.cards())}
+    {promises.join("")}
     """
 }
 
@@ -109,6 +112,33 @@ fn read_numbers(lines: [Str], edit next: Int, key: Str) -> List<Int>? {
   }
 }
 
+fn parse_margin(numbers: List<Int>?) -> Margin? {
+  [number] = try numbers else return none
+  Margin.of(number)
+}
+
+fn parse_promised_cards(pegs: PegCount, seed: Int, numbers: List<Int>?) -> List<Card>? {
+  played = history.replay(pegs, seed, try numbers) catch RefusedCard(_) { return none }
+  if played.plays.is_empty() { none } else { played.cards() }
+}
+
+// The promises from the line `next` on, which it moves past them. A margin is taken on trust, since
+// a search could take seconds, and a hint only ever says what its own search has found.
+fn read_promises(lines: [Str], edit next: Int, pegs: PegCount, seed: Int) -> Hints {
+  var adviser = Hints.new()
+  while values(lines, next, "promise") is not none {
+    margin_line = next
+    margin = parse_margin(read_numbers(lines, edit next, "promise"))
+      else fail BadLine { number: margin_line, expected: "promise, and then a margin above 0" }
+    cards_line = next
+    cards = parse_promised_cards(pegs, seed, read_numbers(lines, edit next, "after"))
+      else fail BadLine { number: cards_line, expected: "after, and then cards that can be played" }
+    adviser.remember(cards, margin)
+  }
+
+  adviser
+}
+
 fn parse(contents: Str) -> SavedGame {
   text = with_plain_spaces(contents)
   lines = text.lines()
@@ -125,10 +155,11 @@ fn parse(contents: Str) -> SavedGame {
   var next = 6
   cards = read_numbers(lines, edit next, "cards")
     else fail BadLine { number: 6, expected: "cards, and then the number of each" }
+  adviser = read_promises(lines, edit next, pegs, seed)
   for number in next..=lines.size {
     if lines[number - 1].trim().is_empty() { continue }
     expected = if number == next {
-      "blank, or more cards"
+      "blank, more cards or a promise"
     } else {
       "blank, as the line before it is"
     }
@@ -136,7 +167,7 @@ fn parse(contents: Str) -> SavedGame {
     fail BadLine { number, expected }
   }
 
-  SavedGame { history: history.replay(pegs, seed, cards), x, o }
+  SavedGame { history: history.replay(pegs, seed, cards), adviser, x, o }
 }
 
 pub fn load(path: Path) -> SavedGame {

@@ -4,7 +4,7 @@ import system { FakeDisk }
 with Fs, Disk, FileInfo, FileControl = FakeDisk.new()
 
 fn dealt(seed: Int) -> SavedGame {
-  SavedGame { history: History.new(9, seed), x: :human, o: :easy }
+  SavedGame { history: History.new(9, seed), adviser: Hints.new(), x: :human, o: :easy }
 }
 
 test "a full disk, or a file that's denied, leaves the old game whole" {
@@ -25,14 +25,20 @@ test "a power cut leaves the old game or the new one, and the new one if it was 
   expect left == dealt(2).contents() or (not is_saved and left == dealt(1).contents())
 }
 
-// A game that has been played at random for a while.
+// A game that has been played at random for a while, with made-up promises, some for cards that
+// were taken back.
 fn drawn(pegs: PegCount, seed: Int, x: Seat = :human, o: Seat = :normal) -> SavedGame {
-  var history = History.new(pegs, seed), rng = random.new(seed)
+  var history = History.new(pegs, seed), adviser = Hints.new(), rng = random.new(seed)
   for _ in 0..rng.below(70) {
-    if rng.choice(history.game.moves()) is some(card) { history.play(card) }
+    card = rng.choice(history.game.moves()) else break
+    history.play(card)
+    if rng.below(10) == 0 {
+      adviser.remember(history.cards(), 1 + rng.below(200))
+      if rng.below(2) == 0 { history.take_back(history.plays.size) }
+    }
   }
 
-  SavedGame { history, x, o }
+  SavedGame { history, adviser, x, o }
 }
 
 test "any game reads back just as it was saved" (pegs: PegCount, seed: Int, x: Seat, o: Seat) {
@@ -122,6 +128,33 @@ test "anything but those six lines, in order and with valid values, is refused" 
   expect false
 }
 
+const promised = "{plain}promise 12\nafter 4 1 1 2 2\npromise 3\nafter 4 2\n"
+
+test "a promise may be broken at any of its spaces too" {
+  broken = promised.replace("promise ", "promise\n").replace(" 2", "\n2")
+  expect parse(broken).contents() == promised
+}
+
+test "a promise without a margin, or without cards that can be played, is refused" {
+  (right, wrong, number) = each(
+    ("promise 12", "\npromise 12", 8),
+    ("promise 12", "promise", 7),
+    ("promise 12", "promise 0", 7),
+    ("promise 12", "promise 12 12", 7),
+    ("promise 12", "promise to write back", 7),
+    ("promise 12\n", "", 7),
+    ("after 4 1 1 2 2\n", "", 8),
+    ("after 4 2\n", "", 10),
+    ("after 4 2", "after", 10),
+    ("after 4 2", "after 4 5", 10),
+    ("after 4 2", "after 4 257", 10),
+    ("after 4 2", "after 4\n\n2", 12),
+    ("after 4 2", "after 4 2\nYour turn!", 11),
+  )
+
+  expect parse(promised.replace(right, wrong)) fails BadLine { number, .. }
+}
+
 expect parse("") fails BadLine { number: 1, .. }
 
 test "a number that's no card is refused as one that isn't in the hand" {
@@ -140,8 +173,9 @@ expect parse(plain.replace("1 2\n", "1 2 2 2 1 1 4 1\n")) fails RefusedCard {
 }
 
 test "a damaged file is refused, or gives a game that saves and reads back" (at: u8, piece: Text) {
-  cut = Int(at) % plain.size
-  game = parse("{plain[..cut]}{piece}{plain[cut + 1..]}") catch _ { return }
+  whole = each(plain, promised)
+  cut = Int(at) % whole.size
+  game = parse("{whole[..cut]}{piece}{whole[cut + 1..]}") catch _ { return }
   expect parse(game.contents()) == game
 }
 
