@@ -170,6 +170,8 @@ Proved, for every game:
 - A hint picks the card of the level that you asked for, with one exception. If `hint` is keeping a
   win that `hard` promised, and `normal`'s card can't force it within `hard`'s look, it picks `hard`'s.
 - When a hint is keeping a promised win, that win is still sure after its card, and at least as wide.
+- Whatever a file says is owed, a win that a hint's search reports is sure. A file that overstates a
+  promise can't cost you the win that's really there.
 - A save's check of the file that it would replace only passes if the reader that `--load` uses accepts
   the whole of it. Loading never changes a file.
 

@@ -82,17 +82,30 @@ fn advise(game: Game, depth: Size, owed: Int) -> Advice {
   Advice { choice, depth: hard_depth, promise: choice.outlook.margin }
 }
 
-// At either level, a sure win that's owed is still owed after the card, and still sure.
-pub proof fn advice_keeps_a_win(game: Game, player: Player, depth: Size, owed: Int) {
-  require game.turn == player, 1 <= depth <= hard_depth, owed >= 1
-  require can_force_win(game, player, hard_depth, owed)
+// At either level, a sure win that's owed is still owed after the card, and still sure. That's so
+// even if an edited file says that more is owed than can be won.
+pub proof fn advice_keeps_a_win(game: Game, player: Player, depth: Size, margin: Int, owed: Int) {
+  require game.turn == player, 1 <= depth <= hard_depth, 1 <= margin <= owed
+  require can_force_win(game, player, hard_depth, margin)
   claim if advise(game, depth, owed) returns advice {
     if game.after(advice.choice.card) returns next {
-      advice.promise >= owed and can_force_win(next, player, hard_depth, advice.promise)
+      advice.promise >= margin and can_force_win(next, player, hard_depth, advice.promise)
     }
   }
 
-  computer.takes_a_sure_win(game, player, hard_depth, owed)
+  computer.takes_a_sure_win(game, player, hard_depth, margin)
+}
+
+// Whatever a file says is owed, a win that a hint finds is sure.
+pub proof fn advice_only_claims_a_sure_win(game: Game, player: Player, depth: Size, owed: Int) {
+  require game.turn == player, 1 <= depth <= hard_depth
+  claim if advise(game, depth, owed) returns advice {
+    if game.after(advice.choice.card) returns next {
+      if advice.choice.outlook.margin >= 1 {
+        can_force_win(next, player, advice.depth - 1, advice.choice.outlook.margin)
+      }
+    }
+  }
 }
 
 pub fn Hints.ask(edit self, history: History, depth: Size) -> Text {

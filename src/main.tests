@@ -1059,3 +1059,15 @@ test "a file with no promise loads with nothing owed" with scenarios {
       == [["Try 4. Looking up to 6 stretches on, it leaves O 5 ahead."]]
   })
 }
+
+test "a false promise in a file gets hard's answer, and no more" with scenarios {
+  // O can win by 4 and no more after the first cards, and X can only lose after the second.
+  (cards, card, margin) = each(("3 4 4", 2, 5), ("3 4 4", 4, Int.max_value()), ("3 4 4 4", 4, 1))
+  honest = "Thread Around the Pegs\npegs 7\nseed 6\nx human\no human\ncards {cards}\n"
+  with_game(() => {
+    write_file("honest", honest)
+    write_file("edited", "{honest}promise {margin}\nafter {cards} {card}\n")
+    expect answers("--load edited", typing("hint hint_hard"))
+      == answers("--load honest", typing("hint_hard hint_hard"))
+  })
+}
