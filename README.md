@@ -85,7 +85,8 @@ If a hint says that a card wins, follow either hint from then on, wherever you h
 you'll win by at least that much. `hard` can promise a win that's too far off for `normal` to see. So
 on that turn and later ones, `hint` gives `normal`'s answer if its card can force that margin within
 `hard`'s look, and otherwise `hard`'s. That promise outlasts an undo, and is saved with the game, so
-after a load every hint answers as if you'd played straight on.
+after a load every hint answers as if you'd played straight on. If you undo to before the turn of a
+promise, that win is owed again once the same cards lead to that turn.
 
 ## Taking back, reviewing and saving
 
@@ -130,9 +131,9 @@ seats, but `--pegs` and `--seed` can't go with it. The saved cards stand, whatev
 choose now, and `moves`, `undo` and `review` reach back to the deal. You can edit the file or get it
 by mail, since Windows line ends, extra spaces, no-break spaces and blank lines at the end make no
 difference. The game's cards, and a promise's, may run on over the lines straight after theirs, broken
-at any space, so wrapping the file at 30 characters or more does no harm. If it can't be read, has
-other text, has anything after a blank line or has a card that can't be played, the program says why,
-with the line or the stretch, and exits with 1.
+at any space, so wrapping the file between words, at 30 characters or more, does no harm. If it can't
+be read, has other text, has anything after a blank line or has a card that can't be played, the
+program says why, with the line or the stretch, and exits with 1.
 
 ## What's proved, and what's tested
 
@@ -170,8 +171,8 @@ Proved, for every game:
 - A hint picks the card of the level that you asked for, with one exception. If `hint` is keeping a
   win that `hard` promised, and `normal`'s card can't force it within `hard`'s look, it picks `hard`'s.
 - When a hint is keeping a promised win, that win is still sure after its card, and at least as wide.
-- Whatever a file says is owed, a win that a hint's search reports is sure. A file that overstates a
-  promise can't cost you the win that's really there.
+  That's so even if an edited file overstates the margin.
+- Whatever a file says is owed, a win that a hint's search reports is sure.
 - A save's check of the file that it would replace only passes if the reader that `--load` uses accepts
   the whole of it. Loading never changes a file.
 
