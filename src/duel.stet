@@ -55,6 +55,8 @@ fn Duel.play_computers(edit self) {
   claim (old @history.game).board.stretches.is_prefix_of(@history.game.board.stretches)
 
   while @history.game.turn is some(player) and @seat(player).depth is some(depth) {
+    invariant (old @history.game).board.stretches.is_prefix_of(@history.game.board.stretches)
+
     @play(player, computer.choose(@history.game, depth).card)
   }
 }
