@@ -12,22 +12,36 @@ import ./ring
 
 fn with_game(scene: fn()) { scenarios.run(main, autostart: false, scene) }
 
-// What a session prints after its heading, without the pictures and menus, which are indented.
-fn transcript(arguments: Str, input: Str) -> List<Text> {
-  run = run_command(arguments, input: input)
-  expect (run.exit_code, run.stderr) == (0, "")
-  run.stdout.lines()[2..].filter_map(line => {
-    if line.is_empty() or line.starts_with(" ") { none } else { some("{line}") }
-  })
-}
-
 const ask_x = "X, which card? (or regions, hint, help, quit)"
 const ask_o = "O, which card? (or regions, hint, help, quit)"
 const ask_finished = "Type review, undo, save, regions, picture or quit."
 
+fn is_prompt(line: Str) -> Bool { line == ask_x or line == ask_o or line == ask_finished }
+
+// All that a session prints after its heading. Here and in every other helper, `typed` is the lines
+// of input with a comma and a space between them, as in "4, hint hard, save game.txt".
+fn output(arguments: Str, typed: Str = "") -> List<Text> {
+  input = if typed.is_empty() { "" } else { "{typed.replace(", ", "\n")}\n" }
+  run = run_command(arguments, input: input)
+  expect (run.exit_code, run.stderr) == (0, "")
+  run.stdout.lines()[2..].map(line => "{line}")
+}
+
+// The output without its blank lines, or its pictures and menus, which are indented.
+fn transcript(arguments: Str, typed: Str = "") -> List<Text> {
+  output(arguments, typed).filter(line => not line.is_empty() and not line.starts_with(" "))
+}
+
+// What a session prints in answer to each line of its input, without the prompts.
+fn answers(arguments: Str, typed: Str) -> List<List<Text>> {
+  lines = output(arguments, typed)
+  parts = lines.split_where(line => is_prompt(line))
+  parts[1..parts.size - 1].map(part => copy part)
+}
+
 test "two people take turns, and a mistake doesn't cost one" with scenarios {
   with_game(() => {
-    expect transcript("--seed 1 -o human", "1\n5\nfive\n1\n6\n5\nquit\n1\n") == [
+    expect transcript("--seed 1 -o human", "1, 5, five, 1, 6, 5, quit, 1") == [
       "Score: X 0, O 0. X holds 1 5 6. O holds 2 3 4.",
       ask_x,
       "X plays 1: A to C, crosses 0, cuts 0, claims 0: X 0, O 0",
@@ -50,11 +64,6 @@ test "two people take turns, and a mistake doesn't cost one" with scenarios {
   })
 }
 
-// All that a session prints after its heading.
-fn output(arguments: Str, input: Str) -> List<Text> {
-  run_command(arguments, input: input).stdout.lines()[2..].map(line => "{line}")
-}
-
 // What's shown before a person is asked for a card.
 fn turn_screen(position: game.Game, style: picture.Style) -> List<Text> {
   player = position.turn else panic("the star isn't finished")
@@ -71,7 +80,7 @@ test "each turn shows the board as it stands, and the cards of whoever is to pla
   (flag, style) = each(("", picture.Style.braille), ("--ascii", picture.Style.ascii))
   start = played(9, [1, 5, 6])
   with_game(() => {
-    expect output("--seed 1 -o human {flag}", "5\n")
+    expect output("--seed 1 -o human {flag}", "5")
       == turn_screen(start, style)
         + ["X plays 5: A to G, crosses 0, cuts 0, claims 0: X 0, O 0"]
         + turn_screen(start.after(5), style)
@@ -92,7 +101,7 @@ test "a command prints its answer, and asks the same player again" with scenario
   with_game(() => {
     for (typed, answer) in answers {
       expected = screen + answer + ["The star is left unfinished, at X 1, O 1."]
-      expect output("--seed 1", "1\n5\n{typed}\n").last_items(expected.size) == expected
+      expect output("--seed 1", "1, 5, {typed}").last_items(expected.size) == expected
     }
   })
 }
@@ -101,14 +110,13 @@ test "a finished star is drawn above its summary, and quitting adds nothing" wit
   board = played(7, [1, 4], [1, 1, 1, 2, 2, 1, 3, 3, 3, 4, 4, 4, 3, 3]).board
   expected = picture.draw(board, :braille) + [""] + report.finished_star(board) + [ask_finished]
   with_game(() => {
-    expect output("--seed 1 --pegs 7 -x easy -o easy", "quit\n").last_items(expected.size)
-      == expected
+    expect output("--seed 1 --pegs 7 -x easy -o easy", "quit").last_items(expected.size) == expected
   })
 }
 
 test "the computer answers a card, and the end of the input leaves the game" with scenarios {
   with_game(() => {
-    expect transcript("--seed 1", "hint\n1")[2..] == [
+    expect transcript("--seed 1", "hint, 1")[2..] == [
       "Try 1. Looking up to 6 stretches on, it leaves X 2 behind.",
       ask_x,
       "X plays 1: A to C, crosses 0, cuts 0, claims 0: X 0, O 0",
@@ -120,9 +128,15 @@ test "the computer answers a card, and the end of the input leaves the game" wit
   })
 }
 
+test "the last line of the input needs no line end" with scenarios {
+  with_game(() => {
+    expect run_command("--seed 1", input: "hint\n1") == run_command("--seed 1", input: "hint\n1\n")
+  })
+}
+
 test "a pass is announced, and a finished star can be explored but not played" with scenarios {
   with_game(() => {
-    lines = transcript("--seed 1 --pegs 7 -x easy", "1\nhint\nregions\n")
+    lines = transcript("--seed 1 --pegs 7 -x easy", "1, hint, regions")
     expect lines[5..8] == [
       "O plays 1: F to A, crosses 2, cuts 1, claims 3: X 1, O 3",
       "X has no card to play, and passes.",
@@ -157,12 +171,12 @@ fn star_line(x_depth: Size, o_depth: Size) -> Text {
 test "easy, normal and hard look 1, 6 and 12 stretches ahead, from either seat" with scenarios {
   with_game(() => {
     for (level, depth) in [("easy", 1), ("normal", 6), ("hard", 12)] {
-      expect transcript("--seed 1 -x {level} -o easy", "").has(star_line(depth, 1))
-      expect transcript("--seed 1 -x easy -o {level}", "").has(star_line(1, depth))
+      expect transcript("--seed 1 -x {level} -o easy").has(star_line(depth, 1))
+      expect transcript("--seed 1 -x easy -o {level}").has(star_line(1, depth))
     }
 
     // O is normal unless it's told otherwise.
-    expect transcript("--seed 1 -x easy", "").has(star_line(1, 6))
+    expect transcript("--seed 1 -x easy").has(star_line(1, 6))
   })
 }
 
@@ -175,7 +189,7 @@ test "on seed 1, the levels and the depths beside them each make a different sta
 
 test "normal takes a sure win over a bigger lead" with scenarios {
   with_game(() => {
-    expect transcript("--pegs 9 --seed 19 -x human -o normal --ascii", "4\n1\n2\n1\n") == [
+    expect transcript("--pegs 9 --seed 19 -x human -o normal --ascii", "4, 1, 2, 1") == [
       "Score: X 0, O 0. X holds 4 5 6. O holds 1 2 3.",
       ask_x,
       "X plays 4: A to F, crosses 0, cuts 0, claims 0: X 0, O 0",
@@ -205,7 +219,7 @@ test "normal takes a sure win over a bigger lead" with scenarios {
 
 test "easy takes a win" with scenarios {
   with_game(() => {
-    expect transcript("--pegs 7 --seed 2 -x easy -o human --ascii", "3\n1\n1\n3\n") == [
+    expect transcript("--pegs 7 --seed 2 -x easy -o human --ascii", "3, 1, 1, 3") == [
       "X plays 3: A to E, crosses 0, cuts 0, claims 0: X 0, O 0",
       "Score: X 0, O 0. X holds 4. O holds 1 2 3.",
       ask_o,
@@ -234,7 +248,7 @@ test "easy takes a win" with scenarios {
 
 test "hard plays a whole game against itself" with scenarios {
   with_game(() => {
-    expect transcript("--pegs 7 --seed 2 -x hard -o hard --ascii", "") == [
+    expect transcript("--pegs 7 --seed 2 -x hard -o hard --ascii") == [
       "X plays 3: A to E, crosses 0, cuts 0, claims 0: X 0, O 0",
       "O plays 1: E to G, crosses 0, cuts 0, claims 0: X 0, O 0",
       "X plays 1: G to B, crosses 1, cuts 0, claims 1: X 1, O 0",
@@ -261,29 +275,29 @@ test "hard plays a whole game against itself" with scenarios {
   })
 }
 
-// The hints that two people on 7 pegs get, when they type these words, one to a line.
+// The hints that two people on 7 pegs get.
 fn hints_for(seed: Int, typed: Str) -> List<Text> {
-  lines = transcript("--pegs 7 --seed {seed} -x human -o human --ascii", typed.replace(" ", "\n"))
+  lines = transcript("--pegs 7 --seed {seed} -x human -o human --ascii", typed)
   lines.filter(line => line.starts_with("Try"))
 }
 
 test "a hint avoids a certain loss" with scenarios {
   with_game(() => {
-    expect hints_for(2, "3 3 hint")
+    expect hints_for(2, "3, 3, hint")
       == ["Try 4. Looking up to 6 stretches on, it leaves X 4 behind."]
   })
 }
 
 test "a hint takes the wider of two wins, over a lead of 6" with scenarios {
   with_game(() => {
-    expect hints_for(4, "3 1 2 4 4 hint")
+    expect hints_for(4, "3, 1, 2, 4, 4, hint")
       == ["Try 4. It wins for O against any reply, by at least 4."]
   })
 }
 
 test "a hint takes the narrower of two losses, and the lower of two equal wins" with scenarios {
   with_game(() => {
-    expect hints_for(1, "1 3 3 3 hint 4 hint") == [
+    expect hints_for(1, "1, 3, 3, 3, hint, 4, hint") == [
       "Try 4. Against the best replies, X loses whichever card is played.",
       "Try 2. It wins for O against any reply, by at least 2.",
     ]
@@ -292,14 +306,14 @@ test "a hint takes the narrower of two losses, and the lower of two equal wins" 
 
 test "a hint takes a draw over being 5 behind" with scenarios {
   with_game(() => {
-    expect hints_for(4, "3 4 4 4 4 hint")
+    expect hints_for(4, "3, 4, 4, 4, 4, hint")
       == ["Try 3. Looking up to 6 stretches on, it leaves O level."]
   })
 }
 
 test "each hint is the best card 6 stretches on, and says how its player will stand"
     with scenarios {
-  var position = game.deal(9, 1), input = "", expected = List<Text>()
+  var position = game.deal(9, 1), typed = List<Text>(), expected = List<Text>()
   while position.turn is some(player) {
     choice = computer.choose(position, 6)
     Outlook { margin, lead } = choice.outlook
@@ -323,7 +337,7 @@ test "each hint is the best card 6 stretches on, and says how its player will st
 
     // The players ignore the hints, so that the lead changes hands.
     card = position.moves()[0]
-    input.add("hint\n{card}\n")
+    typed.push("hint, {card}")
     position = position.after(card)
   }
 
@@ -334,15 +348,16 @@ test "each hint is the best card 6 stretches on, and says how its player will st
   for verb in [" wins ", " loses "] { expect expected.any(line => line.contains(verb)) }
 
   with_game(() => {
-    hints = transcript("--seed 1 -o human", input).filter(line => line.starts_with("Try"))
+    hints =
+      transcript("--seed 1 -o human", typed.join(", ")).filter(line => line.starts_with("Try"))
     expect hints == expected
   })
 }
 
 test "the last hints of a game foretell its final score" with scenarios {
   with_game(() => {
-    cards = "1 1 1 2 2 1 3 3 3 4 4 4 hint 3 hint 3".replace(" ", "\n")
-    lines = transcript("--seed 1 --pegs 7 -o human", cards)
+    typed = "1, 1, 1, 2, 2, 1, 3, 3, 3, 4, 4, 4, hint, 3, hint, 3"
+    lines = transcript("--seed 1 --pegs 7 -o human", typed)
     expect lines.filter(line => line.starts_with("Try") or line.starts_with("Final")) == [
       "Try 3. Against the best replies, X loses whichever card is played.",
       "Try 3. It wins for O against any reply, by at least 2.",
@@ -366,7 +381,7 @@ test "the ring and the seed that are asked for are the ones that are dealt" with
       "X is human, and O is hard. Type help for the rules.",
     ]
 
-    expect transcript("--pegs 13 --seed 9999", "")[0]
+    expect transcript("--pegs 13 --seed 9999")[0]
       == "Score: X 0, O 0. X holds 3 5 7 9 10. O holds 1 2 4 6 8."
   })
 }
@@ -374,7 +389,7 @@ test "the ring and the seed that are asked for are the ones that are dealt" with
 test "games without a seed get different deals" with scenarios {
   with_game(() => {
     var deals = Set<Text>()
-    for _ in 0..8 { deals.add(transcript("--pegs 13", "")[0]) }
+    for _ in 0..8 { deals.add(transcript("--pegs 13")[0]) }
     expect deals.size >= 6
   })
 }
@@ -382,7 +397,7 @@ test "games without a seed get different deals" with scenarios {
 test "a person can play to the end from either seat" (seed: u8, is_x: Bool) with scenarios {
   seats = if is_x { "-o easy" } else { "-x easy -o human" }
   with_game(() => {
-    lines = transcript("--pegs 7 --seed {seed} {seats}", "1\n2\n3\n4\n".repeat(14))
+    lines = transcript("--pegs 7 --seed {seed} {seats}", List.filled(14, "1, 2, 3, 4").join(", "))
     expect lines.count(line => line.starts_with("Final score")) == 1
     expect not lines.has(if is_x { ask_o } else { ask_x })
   })
@@ -401,19 +416,9 @@ test "options" with scenarios {
   })
 }
 
-fn is_prompt(line: Str) -> Bool { line == ask_x or line == ask_o or line == ask_finished }
-
-// What a session prints in answer to each line of its input, without the prompts.
-fn answers(arguments: Str, input: Str) -> List<List<Text>> {
-  run = run_command(arguments, input: input)
-  expect (run.exit_code, run.stderr) == (0, "")
-  parts = run.stdout.lines().split_where(is_prompt).map(part => part.map(line => "{line}"))
-  copy parts[1..parts.size - 1]
-}
-
 test "moves lists each stretch, and doesn't cost the turn" with scenarios {
   with_game(() => {
-    said = answers("--seed 19", "moves\n4\n1\nmoves\nmoves\n")
+    said = answers("--seed 19", "moves, 4, 1, moves, moves")
     expect said[0] == ["No card has been played."]
     expect said[3] == [
       "   1  X plays 4: A to F, crosses 0, cuts 0, claims 0: X 0, O 0",
@@ -429,14 +434,11 @@ test "moves lists each stretch, and doesn't cost the turn" with scenarios {
 test "moves repeats the words of a whole game, without its passes" (seed: u8) with scenarios {
   with_game(() => {
     options = "--pegs 7 --seed {seed} -x easy -o easy"
-    printed = transcript(options, "").filter(line => line.contains(" plays "))
-    expect answers(options, "moves\n")
+    printed = transcript(options).filter(line => line.contains(" plays "))
+    expect answers(options, "moves")
       == [List.filled_by(printed.size, at => "{"{at + 1}".pad_start(4)}  {printed[at]}")]
   })
 }
-
-// These words typed one to a line, with a space for each underscore.
-fn typing(words: Str) -> Text { "{words.replace(" ", "\n").replace("_", " ")}\n" }
 
 // The answer to an undo that leaves this position.
 fn took_back(count: Str, position: game.Game) -> List<Text> {
@@ -448,7 +450,7 @@ fn took_back(count: Str, position: game.Game) -> List<Text> {
 test "undo takes back a person's card and the computer's answer, as far as the deal"
     with scenarios {
   with_game(() => {
-    said = answers("--seed 19", typing("undo 4 1 undo_2 undo_5 undo_0 UNDO undo_1 undo"))
+    said = answers("--seed 19", "undo, 4, 1, undo 2, undo 5, undo 0, UNDO, undo 1, undo")
     expect said[0] == ["There's nothing to take back."]
     expect said[3..] == [
       ["Stretch 2 isn't one that you can take back."],
@@ -463,7 +465,7 @@ test "undo takes back a person's card and the computer's answer, as far as the d
 
 test "two people can take back either's card, even across a pass" with scenarios {
   with_game(() => {
-    said = answers("--pegs 7 --seed 1 -o human", typing("1 1 1 2 2 1 3 undo undo_4 1 moves"))
+    said = answers("--pegs 7 --seed 1 -o human", "1, 1, 1, 2, 2, 1, 3, undo, undo 4, 1, moves")
     expect said[7] == took_back("1 stretch", played(7, [1, 4], [1, 1, 1, 2, 2, 1]))
     expect said[8] == took_back("3 stretches", played(7, [1, 4], [1, 1, 1]))
     expect said[10] == [
@@ -477,7 +479,7 @@ test "two people can take back either's card, even across a pass" with scenarios
 
 test "undo reopens a finished star, which the same card finishes again" with scenarios {
   with_game(() => {
-    said = answers("--seed 19", typing("4 1 2 1 undo 1"))
+    said = answers("--seed 19", "4, 1, 2, 1, undo, 1")
     expect said[3].has("Final score: X 3, O 4. O wins.")
     expect said[4] == took_back("2 stretches", played(9, [4, 5, 6], [4, 1, 1, 2, 2, 2, 1]))
     expect said[5] == said[3]
@@ -487,14 +489,14 @@ test "undo reopens a finished star, which the same card finishes again" with sce
 test "the computer's own cards can't be taken back" with scenarios {
   seats = each("-x easy -o human", "-x easy -o easy")
   with_game(() => {
-    expect answers("--pegs 7 --seed 2 {seats}", typing("undo undo_1"))
+    expect answers("--pegs 7 --seed 2 {seats}", "undo, undo 1")
       == [["There's nothing to take back."], ["Stretch 1 isn't one that you can take back."]]
   })
 }
 
 test "review ranks a person's cards as hard would, and forgets those taken back" with scenarios {
   with_game(() => {
-    said = answers("--seed 11", typing("review 1 4 5 3 1 5 review undo_12 1 review"))
+    said = answers("--seed 11", "review, 1, 4, 5, 3, 1, 5, review, undo 12, 1, review")
     expect said[0] == ["No better card was found."]
     expect said[6].has("Final score: X 8, O 9. O wins.")
     expect said[7] == [
@@ -510,7 +512,7 @@ test "review ranks a person's cards as hard would, and forgets those taken back"
 
 test "review covers both people, and lists a narrower win" with scenarios {
   with_game(() => {
-    typed = typing("1 1 1 2 2 1 3 undo review undo_4 1 review")
+    typed = "1, 1, 1, 2, 2, 1, 3, undo, review, undo 4, 1, review"
     said = answers("--pegs 7 --seed 1 -o human", typed)
     expect said[8] == ["   4  O played 2 (wins by 2), but 1 was better (wins by 4)."]
     expect said[11] == ["No better card was found."]
@@ -519,11 +521,10 @@ test "review covers both people, and lists a narrower win" with scenarios {
 
 test "review leaves out the computer's cards, however poor" with scenarios {
   with_game(() => {
-    expect answers("--pegs 7 --seed 1 -x easy -o easy", "review\n")
-      == [["No better card was found."]]
+    expect answers("--pegs 7 --seed 1 -x easy -o easy", "review") == [["No better card was found."]]
 
     // These are the same cards.
-    said = answers("--pegs 7 --seed 1 -o human", typing("1 1 1 2 2 1 3 3 3 4 4 4 3 3 review"))
+    said = answers("--pegs 7 --seed 1 -o human", "1, 1, 1, 2, 2, 1, 3, 3, 3, 4, 4, 4, 3, 3, review")
     expect said[14][0] == "   4  O played 2 (wins by 2), but 1 was better (wins by 4)."
   })
 }
@@ -534,8 +535,8 @@ const played_file = "Thread Around the Pegs\npegs 9\nseed 19\nx human\no normal\
 test "save writes six lines, and the game goes on if it can't" with scenarios {
   with_game(() => {
     write_file("notes.txt", "Buy more thread.\n")
-    typed = typing("save save_notes.txt save_nowhere/game.txt save_My_Game.txt 4 1")
-    said = answers("--seed 19", "{typed}SAVE  My Game.txt \nundo 1\nsave new\n")
+    typed = "save, save notes.txt, save nowhere/game.txt, save My Game.txt, 4, 1"
+    said = answers("--seed 19", "{typed}, SAVE  My Game.txt , undo 1, save new")
     expect said[..4] == [
       ["Type save and a file's name."],
       ["Can't save to notes.txt."],
@@ -554,7 +555,7 @@ test "save takes any path, and counts one stretch in the singular" with scenario
   name = each("games/a.txt", "games/../a.txt", "/a.txt", "étoile")
   with_game(() => {
     write_file("games/other.txt", "")
-    expect answers("--seed 19 -o human", "4\nsave {name}\n")[1] == ["Saved 1 stretch to {name}."]
+    expect answers("--seed 19 -o human", "4, save {name}")[1] == ["Saved 1 stretch to {name}."]
   })
 }
 
@@ -567,7 +568,7 @@ test "save replaces a saved game, even one that came by mail" with scenarios {
 
   with_game(() => {
     write_file("game.txt", earlier)
-    expect answers("--seed 19", "save game.txt\n") == [["Saved 0 stretches to game.txt."]]
+    expect answers("--seed 19", "save game.txt") == [["Saved 0 stretches to game.txt."]]
     expect read_file("game.txt") == dealt_file
   })
 }
@@ -586,7 +587,7 @@ test "save leaves notes that are headed with the title, two games, and a card th
   with_game(() => {
     for (name, contents) in kept {
       write_file(name, contents)
-      expect answers("--seed 19", "save {name}\n") == [["Can't save to {name}."]]
+      expect answers("--seed 19", "save {name}") == [["Can't save to {name}."]]
       expect read_file(name) == contents
     }
 
@@ -613,7 +614,7 @@ test "save leaves any other file alone, and a folder" with scenarios {
 
   with_game(() => {
     write_file("games/other.txt", other)
-    expect answers("--seed 19", typing("save_games/other.txt save_games"))
+    expect answers("--seed 19", "save games/other.txt, save games")
       == [["Can't save to games/other.txt."], ["Can't save to games."]]
     expect read_file("games/other.txt") == other
   })
@@ -621,12 +622,12 @@ test "save leaves any other file alone, and a folder" with scenarios {
 
 test "a saved game resumes as it was left, and can be taken back to the deal" with scenarios {
   with_game(() => {
-    said = answers("--seed 19", typing("4 1 save_My_Game.txt moves 2"))
-    expect output("--load 'My Game.txt'", "")
+    said = answers("--seed 19", "4, 1, save My Game.txt, moves, 2")
+    expect output("--load 'My Game.txt'")
       == ["Resumed after 4 stretches."]
         + turn_screen(played(9, [4, 5, 6], [4, 1, 1, 2]), :braille)
         + ["The star is left unfinished, at X 1, O 0."]
-    expect answers("--load 'My Game.txt'", typing("moves 2 undo_1"))
+    expect answers("--load 'My Game.txt'", "moves, 2, undo 1")
       == [said[3], said[4], took_back("7 stretches", played(9, [4, 5, 6]))]
     expect read_file("My Game.txt") == played_file
   })
@@ -648,7 +649,7 @@ test "a mailed game loads, and the computer takes over a seat and its stretches"
     ]
 
     // Hard wouldn't have played stretch 4, but it stands, and is no longer a person's.
-    said = answers("--load mail.txt -o hard", typing("moves review undo_4 undo"))
+    said = answers("--load mail.txt -o hard", "moves, review, undo 4, undo")
     expect said[0].size == 7
     expect said[0][3] == "   4  O plays 2: G to C, crosses 0, cuts 0, claims 1: X 0, O 1"
     expect said[1..] == [
@@ -657,7 +658,7 @@ test "a mailed game loads, and the computer takes over a seat and its stretches"
       took_back("3 stretches", played(7, [1, 4], [1, 1, 1, 2])),
     ]
 
-    expect answers("--load mail.txt", "review\n")
+    expect answers("--load mail.txt", "review")
       == [["   4  O played 2 (wins by 2), but 1 was better (wins by 4)."]]
     expect read_file("mail.txt") == mailed_file
   })
@@ -677,7 +678,7 @@ test "a long game loads after mail has wrapped it and added a no-break space" wi
 
   with_game(() => {
     write_file("long.txt", mailed)
-    lines = transcript("--load long.txt --ascii", "")
+    lines = transcript("--load long.txt --ascii")
     expect lines[0] == "Resumed after 65 stretches."
     expect lines.has("Final score: X 196, O 168. X wins.")
   })
@@ -692,8 +693,8 @@ test "a seat is only overridden where it's given, and is saved as it is now" wit
   )
 
   with_game(() => {
-    _ = answers("--pegs 7 --seed 1 -x easy -o hard", "save first\n")
-    lines = output("--load first {options}", "save second\n")
+    _ = answers("--pegs 7 --seed 1 -x easy -o hard", "save first")
+    lines = output("--load first {options}", "save second")
     expect lines[0] == "Resumed after 14 stretches." and lines.last() == ask_finished
     expect read_file("second")
       == read_file("first").map(text => text.replace("x easy\no hard", "x {x}\no {o}"))
@@ -771,7 +772,7 @@ test "notes that take the name during a slow save are left alone" with scenarios
     write_file("game", played_file)
     scenarios.set_disk_fault(:slow(2s))
     (said, _) = tasks.all(
-      () => answers("--seed 19", "save game\n"),
+      () => answers("--seed 19", "save game"),
       () => {
         _ = tasks.sleep(1s)
         arrive(notes, is_moved)
@@ -798,7 +799,7 @@ test "a file that arrives at any step of a save is left alone, but for the last 
       (said, arrival) = sim.pause_at_file_operation(
         operation,
         1m,
-        () => answers("--seed 19", "save game\n"),
+        () => answers("--seed 19", "save game"),
         _ => {
           was_saved = read_file("game") == dealt_file
           arrive(other, is_moved)
@@ -828,7 +829,7 @@ test "a game that's loaded during a save is the old one or the new" with scenari
 
 test "hint hard looks further than hint, and neither plays a card" with scenarios {
   with_game(() => {
-    said = answers("--seed 3", "hint\nhint hard\n  HINT   Hard \nmoves\n4\n")
+    said = answers("--seed 3", "hint, hint hard,   HINT   Hard , moves, 4")
     expect said[..4] == [
       ["Try 6. Looking up to 6 stretches on, it leaves X 2 behind."],
       ["Try 4. Looking up to 12 stretches on, it leaves X 4 behind."],
@@ -836,13 +837,14 @@ test "hint hard looks further than hint, and neither plays a card" with scenario
       ["No card has been played."],
     ]
 
-    expect said[4] == answers("--seed 3", "4\n")[0]
+    expect said[4] == answers("--seed 3", "4")[0]
+    expect answers("--seed 3", "hint\thard") == [said[1]]
   })
 }
 
 test "hint hard sees a loss that hint doesn't" with scenarios {
   with_game(() => {
-    expect answers("--seed 3", typing("6 1 hint_hard hint"))[2..] == [
+    expect answers("--seed 3", "6, 1, hint hard, hint")[2..] == [
       ["Try 4. Against the best replies, X loses whichever card is played."],
       ["Try 4. Looking up to 6 stretches on, it leaves X 3 behind."],
     ]
@@ -854,7 +856,7 @@ test "hint hard sees O's win in a loaded game, and has nothing to say once it's 
   with_game(() => {
     saved_text = "Thread Around the Pegs\npegs 7\nseed 4\nx human\no human\ncards 2 2 2 4 4 4 4\n"
     write_file("game.txt", saved_text)
-    said = answers("--load game.txt", typing("hint_hard save_again 4 4 hint_hard 2 hint_hard"))
+    said = answers("--load game.txt", "hint hard, save again, 4, 4, hint hard, 2, hint hard")
     expect said[0] == ["Try 4. It wins for O against any reply, by at least 2."]
     expect read_file("again") == "{saved_text}promise 2\nafter 2 2 2 4 4 4 4 4\n"
     expect said[4] == ["Try 2. It wins for O against any reply, by at least 2."]
@@ -870,7 +872,7 @@ test "hint hard works against easy, and after an undo" with scenarios {
       "Thread Around the Pegs\npegs 9\nseed 11\nx human\no easy\ncards 1 1 4 4 1 1 5 6 2\n",
     )
 
-    said = answers("--load game.txt", typing("hint_hard undo_3 hint_hard hint"))
+    said = answers("--load game.txt", "hint hard, undo 3, hint hard, hint")
     expect said[0] == ["Try 2. Looking up to 12 stretches on, it leaves X level."]
     expect said[1][0] == "Took back 7 stretches."
     expect said[2..] == [
@@ -882,7 +884,7 @@ test "hint hard works against easy, and after an undo" with scenarios {
 
 test "review finds nothing better than the cards that hint hard named" with scenarios {
   with_game(() => {
-    said = answers("--seed 19", typing("hint_hard 6 hint_hard 5 review"))
+    said = answers("--seed 19", "hint hard, 6, hint hard, 5, review")
     expect said[0] == ["Try 6. Looking up to 12 stretches on, it leaves X 4 behind."]
     expect said[2] == ["Try 5. Looking up to 12 stretches on, it leaves X 3 behind."]
     expect said[4] == ["No better card was found."]
@@ -892,10 +894,10 @@ test "review finds nothing better than the cards that hint hard named" with scen
 test "hint hard names each card that hard plays, and review lists none" (seed: u8) with scenarios {
   with_game(() => {
     deal = "--pegs 7 --seed {seed}"
-    plays = transcript("{deal} -x hard -o hard", "").filter(line => line.contains(" plays "))
+    plays = transcript("{deal} -x hard -o hard").filter(line => line.contains(" plays "))
     cards = plays.map(line => "{line["X plays ".size..].cut(':').0}")
-    typed = cards.map(card => "hint hard\n{card}\n").join("")
-    said = answers("{deal} -o human", "{typed}review\n")
+    typed = cards.map(card => "hint hard, {card}").join(", ")
+    said = answers("{deal} -o human", "{typed}, review")
     for at, card in cards { expect said[2 * at][0].starts_with("Try {card}. ") }
     expect said[2 * cards.size] == ["No better card was found."]
   })
@@ -903,7 +905,7 @@ test "hint hard names each card that hard plays, and review lists none" (seed: u
 
 test "no other level can be asked for a hint" with scenarios {
   with_game(() => {
-    typed = typing("hint_easy hint_normal hint_12 hint_hard_now")
+    typed = "hint easy, hint normal, hint 12, hint hard now"
     refusal: List<Text> = ["That isn't a card's number or a command. Type help to see them."]
     expect answers("--pegs 7 --seed 2 -o human", typed) == List.filled(4, refusal)
   })
@@ -914,11 +916,11 @@ const promise_kept = "Try 2. It wins for O against any reply, by at least 4."
 
 test "hint only differs from normal where normal would give up hard's promise" with scenarios {
   with_game(() => {
-    expect hints_for(6, "3 4 4 4 4 hint")
+    expect hints_for(6, "3, 4, 4, 4, 4, hint")
       == ["Try 4. Looking up to 6 stretches on, it leaves O 5 ahead."]
 
     // Normal names the promised card too, which doesn't take the promise away.
-    expect hints_for(6, "3 4 4 hint\thard hint 4 4 hint 2 2 hint") == [
+    expect hints_for(6, "3, 4, 4, hint hard, hint, 4, 4, hint, 2, 2, hint") == [
       hard_promise,
       "Try 4. Looking up to 6 stretches on, it leaves O 7 ahead.",
       promise_kept,
@@ -930,12 +932,12 @@ test "hint only differs from normal where normal would give up hard's promise" w
 test "a promise outlasts an undo, and is the same if it's asked for again after a load"
     with scenarios {
   with_game(() => {
-    typed = typing("3 4 4 hint_hard 4 4 4 undo hint undo_1 3 4 4 4 4 hint save_game.txt")
+    typed = "3, 4, 4, hint hard, 4, 4, 4, undo, hint, undo 1, 3, 4, 4, 4, 4, hint, save game.txt"
     said = answers("--pegs 7 --seed 6 -o human", typed)
     expect said[3] == [hard_promise]
     expect said[8] == [promise_kept] and said[15] == [promise_kept]
 
-    resumed = answers("--load game.txt", typing("undo_4 hint_hard 4 4 hint"))
+    resumed = answers("--load game.txt", "undo 4, hint hard, 4, 4, hint")
     expect resumed[1] == [hard_promise] and resumed[4] == [promise_kept]
   })
 }
@@ -943,14 +945,15 @@ test "a promise outlasts an undo, and is the same if it's asked for again after 
 test "hint keeps a win on the turn that it's promised, even after an undo" with scenarios {
   promise: Text = "Try 2. It wins for O against any reply, by at least 12."
   with_game(() => {
-    expect hints_for(2, "3 3 4 hint hint\thard hint 2 undo hint")
+    expect hints_for(2, "3, 3, 4, hint, hint hard, hint, 2, undo, hint")
       == ["Try 4. Looking up to 6 stretches on, it leaves O 5 ahead.", promise, promise, promise]
   })
 }
 
 test "the win stays owed if hint names another card that can force it" with scenarios {
   with_game(() => {
-    typed = "4 3 3 hint\thard hint 3 3 hint 1 1 hint 1 1 hint 3 hint 4 4 2 hint 2"
+    typed =
+      "4, 3, 3, hint hard, hint, 3, 3, hint, 1, 1, hint, 1, 1, hint, 3, hint, 4, 4, 2, hint, 2"
     expect hints_for(0, typed) == [
       "Try 1. It wins for O against any reply, by at least 2.",
       "Try 3. Looking up to 6 stretches on, it leaves O 7 ahead.",
@@ -961,18 +964,17 @@ test "the win stays owed if hint names another card that can force it" with scen
       "Try 2. It wins for O against any reply, by at least 2.",
     ]
 
-    expect transcript("--pegs 7 --seed 0 -o human", typing(typed))
-      .has("Final score: X 13, O 15. O wins.")
+    expect transcript("--pegs 7 --seed 0 -o human", typed).has("Final score: X 13, O 15. O wins.")
   })
 }
 
 test "a promise outlasts a load, whether its card was played or not" with scenarios {
   with_game(() => {
-    typed = typing("3 4 4 hint_hard save_before.txt 4 save_after.txt")
+    typed = "3, 4, 4, hint hard, save before.txt, 4, save after.txt"
     expect answers("--pegs 7 --seed 6 -o human", typed)[3] == [hard_promise]
-    expect answers("--load before.txt", typing("4 4 hint"))[2] == [promise_kept]
+    expect answers("--load before.txt", "4, 4, hint")[2] == [promise_kept]
 
-    later = typing("4 hint 2 2 hint 2 2 hint 2 1 hint 1 1 hint 3 undo_4 4 4 hint")
+    later = "4, hint, 2, 2, hint, 2, 2, hint, 2, 1, hint, 1, 1, hint, 3, undo 4, 4, 4, hint"
     lines = transcript("--load after.txt", later)
     expect lines.filter(line => line.starts_with("Try") or line.starts_with("Final")) == [
       promise_kept,
@@ -989,11 +991,12 @@ test "a promise outlasts a load, whether its card was played or not" with scenar
 // The second review found this. Following hint hard once trades normal's promise for a wider one.
 test "so does a win that plain hint promised first" with scenarios {
   with_game(() => {
-    typed = typing("1 3 3 1 4 6 6 4 2 2 2 6 4 1 hint 2 2 hint_hard 1 save_game.txt hint")
+    typed =
+      "1, 3, 3, 1, 4, 6, 6, 4, 2, 2, 2, 6, 4, 1, hint, 2, 2, hint hard, 1, save game.txt, hint"
     said = answers("--seed 296 -o human", typed)
     expect said[14] == ["Try 2. It wins for O against any reply, by at least 12."]
     expect said[17] == ["Try 1. It wins for O against any reply, by at least 25."]
-    expect answers("--load game.txt", "hint\n") == [said[20]]
+    expect answers("--load game.txt", "hint") == [said[20]]
   })
 }
 
@@ -1005,11 +1008,11 @@ fn drawn_lines(seed: Int) -> List<Text> {
     if record.game.turn is none or (not record.plays.is_empty() and rng.below(5) == 0) {
       stretch = 1 + rng.below(record.plays.size)
       record.take_back(stretch)
-      lines.push("undo {stretch}\n")
+      lines.push("undo {stretch}")
     }
 
-    if rng.below(3) == 0 { lines.push("hint hard\n") }
-    lines.push("hint\n")
+    if rng.below(3) == 0 { lines.push("hint hard") }
+    lines.push("hint")
     card = if rng.below(3) > 0 {
       computer.choose(record.game, 12).card
     } else {
@@ -1018,7 +1021,7 @@ fn drawn_lines(seed: Int) -> List<Text> {
 
     if record.game.refusal(card) is not none { panic("the test played a card that it can't") }
     record.play(card)
-    lines.push("{card}\n")
+    lines.push("{card}")
   }
 
   lines
@@ -1029,20 +1032,20 @@ test "saving and loading, at any point, changes no later answer" (seed: Int, par
   lines = drawn_lines(seed)
   with_game(() => {
     options = "--pegs 7 --seed {seed} -o human"
-    _ = answers(options, "save game\n")
+    _ = answers(options, "save game")
     var resumed = List<List<Text>>()
     for sitting in lines.chunks(2 + Int(part) % 20) {
-      resumed.extend(answers("--load game", "{sitting.join("")}save game\n")[..sitting.size])
+      resumed.extend(answers("--load game", "{sitting.join(", ")}, save game")[..sitting.size])
     }
 
-    expect resumed == answers(options, lines.join(""))
+    expect resumed == answers(options, lines.join(", "))
   })
 }
 
 test "a game is saved as six lines unless hard has promised a win" with scenarios {
   with_game(() => {
     // Hard sees no win for X here, and it's only normal that promises one to O.
-    said = answers("--pegs 7 --seed 4 -o human", typing("hint_hard 3 1 2 4 4 hint save_game.txt"))
+    said = answers("--pegs 7 --seed 4 -o human", "hint hard, 3, 1, 2, 4, 4, hint, save game.txt")
     expect said[6] == ["Try 4. It wins for O against any reply, by at least 4."]
     expect read_file("game.txt")
       == "Thread Around the Pegs\npegs 7\nseed 4\nx human\no human\ncards 3 1 2 4 4\n"
@@ -1055,7 +1058,7 @@ test "a file with no promise loads with nothing owed" with scenarios {
       "game",
       "Thread Around the Pegs\npegs 7\nseed 6\nx human\no human\ncards 3 4 4 4 4\n",
     )
-    expect answers("--load game", "hint\n")
+    expect answers("--load game", "hint")
       == [["Try 4. Looking up to 6 stretches on, it leaves O 5 ahead."]]
   })
 }
@@ -1067,7 +1070,7 @@ test "a false promise in a file gets hard's answer, and no more" with scenarios 
   with_game(() => {
     write_file("honest", honest)
     write_file("edited", "{honest}promise {margin}\nafter {cards} {card}\n")
-    expect answers("--load edited", typing("hint hint_hard"))
-      == answers("--load honest", typing("hint_hard hint_hard"))
+    expect answers("--load edited", "hint, hint hard")
+      == answers("--load honest", "hint hard, hint hard")
   })
 }
