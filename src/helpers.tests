@@ -25,3 +25,16 @@ pub fn wandered(pegs: PegCount, seed: Int, choices: [u8]) -> Game {
 
   position
 }
+
+// The text of a saved game with no promises, written without the program's own code.
+pub fn saved_text(pegs: Int, seed: Int, x: Str, o: Str, cards: Str) -> Text {
+  """
+    Thread Around the Pegs
+    pegs {pegs}
+    seed {seed}
+    x {x}
+    o {o}
+    cards{if cards.is_empty() { "" } else { " " }}{cards}
+
+    """
+}

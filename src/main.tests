@@ -6,7 +6,7 @@ import server/scenarios { CommandResult, check_concurrent, read_file, run_comman
 import ./command
 import ./computer { Outlook }
 import ./game
-import ./helpers { played }
+import ./helpers { played, saved_text }
 import ./report
 import ./ring
 
@@ -529,8 +529,12 @@ test "review leaves out the computer's cards, however poor" with scenarios {
   })
 }
 
-const dealt_file = "Thread Around the Pegs\npegs 9\nseed 19\nx human\no normal\ncards\n"
-const played_file = "Thread Around the Pegs\npegs 9\nseed 19\nx human\no normal\ncards 4 1 1 2\n"
+const dealt_file = saved_text(9, 19, "human", "normal", "")
+const played_file = saved_text(9, 19, "human", "normal", "4 1 1 2")
+const unplayable_file = saved_text(7, 1, "human", "normal", "1 1 1 2 2 1 3 1 3")
+
+// The text with Windows line ends, and a blank line at its end.
+fn mailed(text: Str) -> Text { "{text}\n".replace("\n", "\r\n") }
 
 test "save writes six lines, and the game goes on if it can't" with scenarios {
   with_game(() => {
@@ -562,7 +566,7 @@ test "save takes any path, and counts one stretch in the singular" with scenario
 test "save replaces a saved game, even one that came by mail" with scenarios {
   earlier = each(
     played_file,
-    "Thread Around the Pegs\r\npegs 9\r\nseed 19\r\nx human\r\no normal\r\ncards 4 1\r\n1 2\r\n\r\n",
+    mailed(played_file.replace("4 1 ", "4 1\n")),
     "\u{feff} {played_file.replace(" ", " \u{a0}")}",
   )
 
@@ -578,10 +582,7 @@ test "save leaves notes that are headed with the title, two games, and a card th
   kept: List<(Text, Text)> = [
     ("notes.txt", "Thread Around the Pegs\nOpen with 4, and keep the 6 for last.\n"),
     ("two.txt", played_file.repeat(2)),
-    (
-      "bad.txt",
-      "Thread Around the Pegs\npegs 7\nseed 1\nx human\no normal\ncards 1 1 1 2 2 1 3 1 3\n",
-    ),
+    ("bad.txt", unplayable_file),
   ]
 
   with_game(() => {
@@ -634,7 +635,7 @@ test "a saved game resumes as it was left, and can be taken back to the deal" wi
 }
 
 const mailed_file =
-  "Thread Around the Pegs\r\npegs 7\r\nseed  1 \r\nx human\r\no human\r\ncards 1 1  1 2 2\r\n\r\n"
+  mailed(saved_text(7, 1, "human", "human", "1 1  1 2 2").replace("seed 1", "seed  1 "))
 
 test "a mailed game loads, and the computer takes over a seat and its stretches" with scenarios {
   with_game(() => {
@@ -665,19 +666,11 @@ test "a mailed game loads, and the computer takes over a seat and its stretches"
 }
 
 test "a long game loads after mail has wrapped it and added a no-break space" with scenarios {
-  mailed = """
-    Thread Around the Pegs
-    pegs 13
-    seed \u{a0}1
-    x normal
-    o normal
-    cards 2 1 1 1 1 1 1 1 1 2 5 3 3 10 10 4 8 8 2 5 9 3 5 7 10 3 7 9 4 3 9\u{20}
-    1 5 7 2 2 2 6 6 7 8 4 5 4 6 7 6 6 3 4 4 5 2 3 10 3 3 5 2 6 8 7 2 2 7
-
-    """
-
+  first_line = "2 1 1 1 1 1 1 1 1 2 5 3 3 10 10 4 8 8 2 5 9 3 5 7 10 3 7 9 4 3 9"
+  second_line = "1 5 7 2 2 2 6 6 7 8 4 5 4 6 7 6 6 3 4 4 5 2 3 10 3 3 5 2 6 8 7 2 2 7"
+  wrapped = saved_text(13, 1, "normal", "normal", "{first_line} \n{second_line}")
   with_game(() => {
-    write_file("long.txt", mailed)
+    write_file("long.txt", wrapped.replace("seed ", "seed \u{a0}"))
     lines = transcript("--load long.txt --ascii")
     expect lines[0] == "Resumed after 65 stretches."
     expect lines.has("Final score: X 196, O 168. X wins.")
@@ -703,10 +696,7 @@ test "a seat is only overridden where it's given, and is saved as it is now" wit
 
 test "a file that can't be loaded is named, and nothing else is printed" with scenarios {
   (contents, why) = each(
-    (
-      "Thread Around the Pegs\npegs 7\nseed 1\nx human\no normal\ncards 1 1 1 2 2 1 3 1 3\n",
-      "at stretch 8, 1 can't be played: E and G are already joined",
-    ),
+    (unplayable_file, "at stretch 8, 1 can't be played: E and G are already joined"),
     (
       played_file.replace("4 1 1", "4 1 4"),
       "at stretch 3, 4 can't be played: it isn't in your hand",
@@ -854,11 +844,11 @@ test "hint hard sees a loss that hint doesn't" with scenarios {
 test "hint hard sees O's win in a loaded game, and has nothing to say once it's won"
     with scenarios {
   with_game(() => {
-    saved_text = "Thread Around the Pegs\npegs 7\nseed 4\nx human\no human\ncards 2 2 2 4 4 4 4\n"
-    write_file("game.txt", saved_text)
+    contents = saved_text(7, 4, "human", "human", "2 2 2 4 4 4 4")
+    write_file("game.txt", contents)
     said = answers("--load game.txt", "hint hard, save again, 4, 4, hint hard, 2, hint hard")
     expect said[0] == ["Try 4. It wins for O against any reply, by at least 2."]
-    expect read_file("again") == "{saved_text}promise 2\nafter 2 2 2 4 4 4 4 4\n"
+    expect read_file("again") == "{contents}promise 2\nafter 2 2 2 4 4 4 4 4\n"
     expect said[4] == ["Try 2. It wins for O against any reply, by at least 2."]
     expect said[5].has("Final score: X 5, O 7. O wins.")
     expect said[6] == ["There's nothing left to play."]
@@ -867,11 +857,7 @@ test "hint hard sees O's win in a loaded game, and has nothing to say once it's 
 
 test "hint hard works against easy, and after an undo" with scenarios {
   with_game(() => {
-    write_file(
-      "game.txt",
-      "Thread Around the Pegs\npegs 9\nseed 11\nx human\no easy\ncards 1 1 4 4 1 1 5 6 2\n",
-    )
-
+    write_file("game.txt", saved_text(9, 11, "human", "easy", "1 1 4 4 1 1 5 6 2"))
     said = answers("--load game.txt", "hint hard, undo 3, hint hard, hint")
     expect said[0] == ["Try 2. Looking up to 12 stretches on, it leaves X level."]
     expect said[1][0] == "Took back 7 stretches."
@@ -1047,17 +1033,13 @@ test "a game is saved as six lines unless hard has promised a win" with scenario
     // Hard sees no win for X here, and it's only normal that promises one to O.
     said = answers("--pegs 7 --seed 4 -o human", "hint hard, 3, 1, 2, 4, 4, hint, save game.txt")
     expect said[6] == ["Try 4. It wins for O against any reply, by at least 4."]
-    expect read_file("game.txt")
-      == "Thread Around the Pegs\npegs 7\nseed 4\nx human\no human\ncards 3 1 2 4 4\n"
+    expect read_file("game.txt") == saved_text(7, 4, "human", "human", "3 1 2 4 4")
   })
 }
 
 test "a file with no promise loads with nothing owed" with scenarios {
   with_game(() => {
-    write_file(
-      "game",
-      "Thread Around the Pegs\npegs 7\nseed 6\nx human\no human\ncards 3 4 4 4 4\n",
-    )
+    write_file("game", saved_text(7, 6, "human", "human", "3 4 4 4 4"))
     expect answers("--load game", "hint")
       == [["Try 4. Looking up to 6 stretches on, it leaves O 5 ahead."]]
   })
@@ -1066,7 +1048,7 @@ test "a file with no promise loads with nothing owed" with scenarios {
 test "a false promise in a file gets hard's answer, and no more" with scenarios {
   // O can win by 4 and no more after the first cards, and X can only lose after the second.
   (cards, card, margin) = each(("3 4 4", 2, 5), ("3 4 4", 4, Int.max_value()), ("3 4 4 4", 4, 1))
-  honest = "Thread Around the Pegs\npegs 7\nseed 6\nx human\no human\ncards {cards}\n"
+  honest = saved_text(7, 6, "human", "human", "{cards}")
   with_game(() => {
     write_file("honest", honest)
     write_file("edited", "{honest}promise {margin}\nafter {cards} {card}\n")

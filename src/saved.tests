@@ -1,5 +1,6 @@
 import random
 import system { FakeDisk }
+import ./helpers { saved_text }
 
 with Fs, Disk, FileInfo, FileControl = FakeDisk.new()
 
@@ -81,7 +82,7 @@ test "wrapping and no-break spaces never change what's resumed" (
   expect parse(mail.replace(" ", each(" ", "\u{a0}"))) == game
 }
 
-const plain = "Thread Around the Pegs\npegs 9\nseed 19\nx human\no normal\ncards 4 1 1 2\n"
+const plain = saved_text(9, 19, "human", "normal", "4 1 1 2")
 
 test "line ends, extra spaces and blank lines at the end make no difference" {
   loose = (plain.trim() + each("", "\n", "\n\n \n\t"))
