@@ -38,3 +38,12 @@ pub fn saved_text(pegs: Int, seed: Int, x: Str, o: Str, cards: Str) -> Text {
 
     """
 }
+
+pub const dealt_file = saved_text(9, 19, "human", "normal", "")
+pub const played_file = saved_text(9, 19, "human", "normal", "4 1 1 2")
+
+// Its eighth card would join two pegs a second time.
+pub const unplayable_file = saved_text(7, 1, "human", "normal", "1 1 1 2 2 1 3 1 3")
+
+// The text with Windows line ends, and a blank line at its end.
+pub fn mailed(text: Str) -> Text { "{text}\n".replace("\n", "\r\n") }

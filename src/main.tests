@@ -1,26 +1,24 @@
 // These tests run the real main on a simulated machine.
 import random
-import sim
-import tasks
-import server/scenarios { CommandResult, check_concurrent, read_file, run_command, write_file }
+import server/scenarios { CommandResult, read_file, run_command, write_file }
 import ./command
 import ./computer { Outlook }
 import ./game
-import ./helpers { played, saved_text }
+import ./helpers { dealt_file, played, saved_text }
 import ./report
 import ./ring
 
-fn with_game(scene: fn()) { scenarios.run(main, autostart: false, scene) }
+pub fn with_game(scene: fn()) { scenarios.run(main, autostart: false, scene) }
 
-const ask_x = "X, which card? (or regions, hint, help, quit)"
-const ask_o = "O, which card? (or regions, hint, help, quit)"
-const ask_finished = "Type review, undo, save, regions, picture or quit."
+pub const ask_x = "X, which card? (or regions, hint, help, quit)"
+pub const ask_o = "O, which card? (or regions, hint, help, quit)"
+pub const ask_finished = "Type review, undo, save, regions, picture or quit."
 
 fn is_prompt(line: Str) -> Bool { line == ask_x or line == ask_o or line == ask_finished }
 
 // All that a session prints after its heading. Here and in every other helper, `typed` is the lines
 // of input with a comma and a space between them, as in "4, hint hard, save game.txt".
-fn output(arguments: Str, typed: Str = "") -> List<Text> {
+pub fn output(arguments: Str, typed: Str = "") -> List<Text> {
   input = if typed.is_empty() { "" } else { "{typed.replace(", ", "\n")}\n" }
   run = run_command(arguments, input: input)
   expect (run.exit_code, run.stderr) == (0, "")
@@ -28,12 +26,12 @@ fn output(arguments: Str, typed: Str = "") -> List<Text> {
 }
 
 // The output without its blank lines, or its pictures and menus, which are indented.
-fn transcript(arguments: Str, typed: Str = "") -> List<Text> {
+pub fn transcript(arguments: Str, typed: Str = "") -> List<Text> {
   output(arguments, typed).filter(line => not line.is_empty() and not line.starts_with(" "))
 }
 
 // What a session prints in answer to each line of its input, without the prompts.
-fn answers(arguments: Str, typed: Str) -> List<List<Text>> {
+pub fn answers(arguments: Str, typed: Str) -> List<List<Text>> {
   lines = output(arguments, typed)
   parts = lines.split_where(line => is_prompt(line))
   parts[1..parts.size - 1].map(part => copy part)
@@ -65,7 +63,7 @@ test "two people take turns, and a mistake doesn't cost one" with scenarios {
 }
 
 // What's shown before a person is asked for a card.
-fn turn_screen(position: game.Game, style: picture.Style) -> List<Text> {
+pub fn turn_screen(position: game.Game, style: picture.Style) -> List<Text> {
   player = position.turn else panic("the star isn't finished")
   var lines: List<Text> = [""]
   lines.append(picture.draw(position.board, style))
@@ -441,7 +439,7 @@ test "moves repeats the words of a whole game, without its passes" (seed: u8) wi
 }
 
 // The answer to an undo that leaves this position.
-fn took_back(count: Str, position: game.Game) -> List<Text> {
+pub fn took_back(count: Str, position: game.Game) -> List<Text> {
   var lines = ["Took back {count}."] + turn_screen(position, :braille)
   _ = lines.pop()
   lines
@@ -529,205 +527,6 @@ test "review leaves out the computer's cards, however poor" with scenarios {
   })
 }
 
-const dealt_file = saved_text(9, 19, "human", "normal", "")
-const played_file = saved_text(9, 19, "human", "normal", "4 1 1 2")
-const unplayable_file = saved_text(7, 1, "human", "normal", "1 1 1 2 2 1 3 1 3")
-
-// The text with Windows line ends, and a blank line at its end.
-fn mailed(text: Str) -> Text { "{text}\n".replace("\n", "\r\n") }
-
-test "save writes six lines, and the game goes on if it can't" with scenarios {
-  with_game(() => {
-    write_file("notes.txt", "Buy more thread.\n")
-    typed = "save, save notes.txt, save nowhere/game.txt, save My Game.txt, 4, 1"
-    said = answers("--seed 19", "{typed}, SAVE  My Game.txt , undo 1, save new")
-    expect said[..4] == [
-      ["Type save and a file's name."],
-      ["Can't save to notes.txt."],
-      ["Can't save to nowhere/game.txt."],
-      ["Saved 0 stretches to My Game.txt."],
-    ]
-
-    expect said[6] == ["Saved 4 stretches to My Game.txt."]
-    expect read_file("My Game.txt") == played_file
-    expect read_file("new") == dealt_file
-    expect read_file("notes.txt") == "Buy more thread.\n"
-  })
-}
-
-test "save takes any path, and counts one stretch in the singular" with scenarios {
-  name = each("games/a.txt", "games/../a.txt", "/a.txt", "étoile")
-  with_game(() => {
-    write_file("games/other.txt", "")
-    expect answers("--seed 19 -o human", "4, save {name}")[1] == ["Saved 1 stretch to {name}."]
-  })
-}
-
-test "save replaces a saved game, even one that came by mail" with scenarios {
-  earlier = each(
-    played_file,
-    mailed(played_file.replace("4 1 ", "4 1\n")),
-    "\u{feff} {played_file.replace(" ", " \u{a0}")}",
-  )
-
-  with_game(() => {
-    write_file("game.txt", earlier)
-    expect answers("--seed 19", "save game.txt") == [["Saved 0 stretches to game.txt."]]
-    expect read_file("game.txt") == dealt_file
-  })
-}
-
-test "save leaves notes that are headed with the title, two games, and a card that can't be played"
-    with scenarios {
-  kept: List<(Text, Text)> = [
-    ("notes.txt", "Thread Around the Pegs\nOpen with 4, and keep the 6 for last.\n"),
-    ("two.txt", played_file.repeat(2)),
-    ("bad.txt", unplayable_file),
-  ]
-
-  with_game(() => {
-    for (name, contents) in kept {
-      write_file(name, contents)
-      expect answers("--seed 19", "save {name}") == [["Can't save to {name}."]]
-      expect read_file(name) == contents
-    }
-
-    expect run_command("--load notes.txt") == CommandResult {
-      exit_code: 1,
-      stderr: "pegs: can't load notes.txt: line 2 should be pegs, and then 7, 9, 11 or 13\n",
-    }
-  })
-}
-
-test "save leaves any other file alone, and a folder" with scenarios {
-  other = each(
-    "",
-    "\n{played_file}",
-    "Thread Around the Pegs: 9 pegs, seed 19.\n",
-    "# Thread Around the Pegs\n",
-    "thread around the pegs\n",
-    "Thread Around\nthe Pegs\n",
-    "Thread Around the Pegs",
-    "Thread Around the Pegs\r\npegs 8\r\n",
-    "\u{feff} Thread  Around the Pegs \n",
-    "no line end ".repeat(1000),
-  )
-
-  with_game(() => {
-    write_file("games/other.txt", other)
-    expect answers("--seed 19", "save games/other.txt, save games")
-      == [["Can't save to games/other.txt."], ["Can't save to games."]]
-    expect read_file("games/other.txt") == other
-  })
-}
-
-test "a saved game resumes as it was left, and can be taken back to the deal" with scenarios {
-  with_game(() => {
-    said = answers("--seed 19", "4, 1, save My Game.txt, moves, 2")
-    expect output("--load 'My Game.txt'")
-      == ["Resumed after 4 stretches."]
-        + turn_screen(played(9, [4, 5, 6], [4, 1, 1, 2]), :braille)
-        + ["The star is left unfinished, at X 1, O 0."]
-    expect answers("--load 'My Game.txt'", "moves, 2, undo 1")
-      == [said[3], said[4], took_back("7 stretches", played(9, [4, 5, 6]))]
-    expect read_file("My Game.txt") == played_file
-  })
-}
-
-const mailed_file =
-  mailed(saved_text(7, 1, "human", "human", "1 1  1 2 2").replace("seed 1", "seed  1 "))
-
-test "a mailed game loads, and the computer takes over a seat and its stretches" with scenarios {
-  with_game(() => {
-    write_file("mail.txt", mailed_file)
-    expect run_command("--load mail.txt -o hard").stdout.lines()[..6] == [
-      "Thread Around the Pegs: 7 pegs, seed 1.",
-      "X is human, and O is hard. Type help for the rules.",
-      "Resumed after 5 stretches.",
-      "O plays 1: F to A, crosses 2, cuts 1, claims 3: X 1, O 3",
-      "X has no card to play, and passes.",
-      "O plays 3: A to E, crosses 2, cuts 2, claims 5: X 0, O 7",
-    ]
-
-    // Hard wouldn't have played stretch 4, but it stands, and is no longer a person's.
-    said = answers("--load mail.txt -o hard", "moves, review, undo 4, undo")
-    expect said[0].size == 7
-    expect said[0][3] == "   4  O plays 2: G to C, crosses 0, cuts 0, claims 1: X 0, O 1"
-    expect said[1..] == [
-      ["No better card was found."],
-      ["Stretch 4 isn't one that you can take back."],
-      took_back("3 stretches", played(7, [1, 4], [1, 1, 1, 2])),
-    ]
-
-    expect answers("--load mail.txt", "review")
-      == [["   4  O played 2 (wins by 2), but 1 was better (wins by 4)."]]
-    expect read_file("mail.txt") == mailed_file
-  })
-}
-
-test "a long game loads after mail has wrapped it and added a no-break space" with scenarios {
-  first_line = "2 1 1 1 1 1 1 1 1 2 5 3 3 10 10 4 8 8 2 5 9 3 5 7 10 3 7 9 4 3 9"
-  second_line = "1 5 7 2 2 2 6 6 7 8 4 5 4 6 7 6 6 3 4 4 5 2 3 10 3 3 5 2 6 8 7 2 2 7"
-  wrapped = saved_text(13, 1, "normal", "normal", "{first_line} \n{second_line}")
-  with_game(() => {
-    write_file("long.txt", wrapped.replace("seed ", "seed \u{a0}"))
-    lines = transcript("--load long.txt --ascii")
-    expect lines[0] == "Resumed after 65 stretches."
-    expect lines.has("Final score: X 196, O 168. X wins.")
-  })
-}
-
-test "a seat is only overridden where it's given, and is saved as it is now" with scenarios {
-  (options, x, o) = each(
-    ("", "easy", "hard"),
-    ("-x human", "human", "hard"),
-    ("-o normal", "easy", "normal"),
-    ("-x normal -o human", "normal", "human"),
-  )
-
-  with_game(() => {
-    _ = answers("--pegs 7 --seed 1 -x easy -o hard", "save first")
-    lines = output("--load first {options}", "save second")
-    expect lines[0] == "Resumed after 14 stretches." and lines.last() == ask_finished
-    expect read_file("second")
-      == read_file("first").map(text => text.replace("x easy\no hard", "x {x}\no {o}"))
-  })
-}
-
-test "a file that can't be loaded is named, and nothing else is printed" with scenarios {
-  (contents, why) = each(
-    (unplayable_file, "at stretch 8, 1 can't be played: E and G are already joined"),
-    (
-      played_file.replace("4 1 1", "4 1 4"),
-      "at stretch 3, 4 can't be played: it isn't in your hand",
-    ),
-    ("Buy more thread.\n", "line 1 should be Thread Around the Pegs"),
-    ("{played_file}Your turn!\n", "line 7 should be blank, more cards or a promise"),
-    ("{played_file}\n2 2\n", "line 8 should be blank, as the line before it is"),
-    (played_file.replace("pegs 9", "pegs 8"), "line 2 should be pegs, and then 7, 9, 11 or 13"),
-  )
-
-  with_game(() => {
-    write_file("bad game.txt", contents)
-    expect run_command("--load 'bad game.txt' -x easy", input: "moves\n")
-      == CommandResult { exit_code: 1, stderr: "pegs: can't load bad game.txt: {why}\n" }
-  })
-}
-
-test "a file that can't be read is named too" with scenarios {
-  (name, why) = each(
-    ("missing", "no such file or folder"),
-    ("games", "it's a folder"),
-    ("games/picture", "it isn't UTF-8 text"),
-  )
-
-  with_game(() => {
-    write_file("games/picture", [0xff, 0xd8])
-    expect run_command("--load {name}")
-      == CommandResult { exit_code: 1, stderr: "pegs: can't load {name}: {why}\n" }
-  })
-}
-
 test "a ring or a seed beside --load is a wrong option, even the file's own" with scenarios {
   options = each("--load game.txt --seed 19", "--pegs 9 --load game.txt", "--load missing --seed 1")
   with_game(() => {
@@ -736,84 +535,6 @@ test "a ring or a seed beside --load is a wrong option, even the file's own" wit
       exit_code: 2,
       stderr: "pegs: --pegs and --seed can't go with --load (see --help)\n",
     }
-  })
-}
-
-test "two games can save to one name at once" with scenarios {
-  is_new = each(false, true)
-  with_game(() => {
-    if not is_new { write_file("game.txt", played_file) }
-    typed = "save game.txt\n"
-    check_concurrent("--seed 1", "--seed 2", first_input: typed, second_input: typed)
-  })
-}
-
-const notes = "Buy more thread.\n"
-
-// Gives the name `game` to another file, or else writes in the one that's there.
-fn arrive(contents: Str, is_moved: Bool) {
-  if is_moved { scenarios.remove_file("game") }
-  write_file("game", contents)
-}
-
-test "notes that take the name during a slow save are left alone" with scenarios {
-  is_moved = each(false, true)
-  with_game(() => {
-    write_file("game", played_file)
-    scenarios.set_disk_fault(:slow(2s))
-    (said, _) = tasks.all(
-      () => answers("--seed 19", "save game"),
-      () => {
-        _ = tasks.sleep(1s)
-        arrive(notes, is_moved)
-      },
-    )
-
-    expect said == [["Can't save to game."]]
-    expect read_file("game") == notes
-  })
-}
-
-// After its last look at the old file, `io.update` takes this many file operations to replace it.
-// None of them waits for a sync, and README.md gives them as a limit.
-const last_instant = 5
-
-test "a file that arrives at any step of a save is left alone, but for the last instant"
-    with scenarios {
-  (is_new, is_moved) = (each(false, true), each(false, true))
-  other = each(notes, "", "{played_file}{notes}")
-  with_game(() => {
-    var survivals = List<Bool>()
-    for operation in 1..100 {
-      if is_new { scenarios.remove_file("game") } else { write_file("game", played_file) }
-      (said, arrival) = sim.pause_at_file_operation(
-        operation,
-        1m,
-        () => answers("--seed 19", "save game"),
-        _ => {
-          was_saved = read_file("game") == dealt_file
-          arrive(other, is_moved)
-          was_saved
-        },
-      )
-
-      if arrival != false { break }  // From here on, the save would come first.
-      has_survived = read_file("game") == other
-      expect said
-        == [[if has_survived { "Can't save to game." } else { "Saved 0 stretches to game." }]]
-      survivals.push(has_survived)
-    }
-
-    // A free name is taken in one step, so there's no such instant.
-    guarded = survivals.size - if is_new { 0 } else { last_instant }
-    expect guarded > 0 and survivals[..guarded] == List.filled(guarded, true)
-  })
-}
-
-test "a game that's loaded during a save is the old one or the new" with scenarios {
-  with_game(() => {
-    write_file("game.txt", played_file)
-    check_concurrent("--seed 1", "--load game.txt", first_input: "save game.txt\n")
   })
 }
 

@@ -1,6 +1,6 @@
 import random
 import system { FakeDisk }
-import ./helpers { saved_text }
+import ./helpers { played_file }
 
 with Fs, Disk, FileInfo, FileControl = FakeDisk.new()
 
@@ -82,19 +82,17 @@ test "wrapping and no-break spaces never change what's resumed" (
   expect parse(mail.replace(" ", each(" ", "\u{a0}"))) == game
 }
 
-const plain = saved_text(9, 19, "human", "normal", "4 1 1 2")
-
 test "line ends, extra spaces and blank lines at the end make no difference" {
-  loose = (plain.trim() + each("", "\n", "\n\n \n\t"))
+  loose = (played_file.trim() + each("", "\n", "\n\n \n\t"))
     .replace(" ", each(" ", " \t ", "\u{a0}"))
     .replace("\n", each("\n", "\r\n", " \r\n  ", "\u{a0}\n\u{a0}"))
-  expect parse(each("", " ", "\u{a0}", "\u{feff}") + loose).contents() == plain
+  expect parse(each("", " ", "\u{a0}", "\u{feff}") + loose).contents() == played_file
 }
 
 test "the cards may be broken at any of their spaces" {
   var broken = "cards"
   for card in [4, 1, 1, 2] { broken.add("{each(" ", "\n")}{card}") }
-  expect parse(plain.replace("cards 4 1 1 2", broken)).contents() == plain
+  expect parse(played_file.replace("cards 4 1 1 2", broken)).contents() == played_file
 }
 
 test "anything but those six lines, in order and with valid values, is refused" {
@@ -121,7 +119,7 @@ test "anything but those six lines, in order and with valid values, is refused" 
     ("1 2\n", "1 2\n\ncards 2\n", 8),
   )
 
-  _ = parse(plain.replace(right, wrong)) catch BadLine(line) {
+  _ = parse(played_file.replace(right, wrong)) catch BadLine(line) {
     expect line.number == number
     return
   }
@@ -129,7 +127,7 @@ test "anything but those six lines, in order and with valid values, is refused" 
   expect false
 }
 
-const promised = "{plain}promise 12\nafter 4 1 1 2 2\npromise 3\nafter 4 2\n"
+const promised = "{played_file}promise 12\nafter 4 1 1 2 2\npromise 3\nafter 4 2\n"
 
 test "a promise may be broken at any of its spaces too" {
   broken = promised.replace("promise ", "promise\n").replace(" 2", "\n2")
@@ -160,31 +158,31 @@ expect parse("") fails BadLine { number: 1, .. }
 
 test "a number that's no card is refused as one that isn't in the hand" {
   card = each(-1, 0, 7, 11, 257, Int.min_value(), Int.max_value())
-  expect parse(plain.replace("1 2\n", "{card} 2\n")) fails RefusedCard {
+  expect parse(played_file.replace("1 2\n", "{card} 2\n")) fails RefusedCard {
     stretch: 3,
     card,
     reason: :not_in_hand,
   }
 }
 
-expect parse(plain.replace("1 2\n", "1 2 2 2 1 1 4 1\n")) fails RefusedCard {
+expect parse(played_file.replace("1 2\n", "1 2 2 2 1 1 4 1\n")) fails RefusedCard {
   stretch: 10,
   card: 1,
   reason: :finished,
 }
 
 test "a damaged file is refused, or gives a game that saves and reads back" (at: u8, piece: Text) {
-  whole = each(plain, promised)
+  whole = each(played_file, promised)
   cut = Int(at) % whole.size
   game = parse("{whole[..cut]}{piece}{whole[cut + 1..]}") catch _ { return }
   expect parse(game.contents()) == game
 }
 
 test "a save replaces a damaged game just if it would still load" (at: u8, cut: u8, piece: [u8]) {
-  start = Int(at) % (plain.size + 1)
-  end = min(start + Int(cut) % 4, plain.size)
-  added = each(piece, each("", " ", "\u{a0}", "\n", "2", plain[..]).bytes)
-  damaged = concat([plain[..start], added, plain[end..]])
+  start = Int(at) % (played_file.size + 1)
+  end = min(start + Int(cut) % 4, played_file.size)
+  added = each(piece, each("", " ", "\u{a0}", "\n", "2", played_file[..]).bytes)
+  damaged = concat([played_file[..start], added, played_file[end..]])
   Fs.files["game"] = damaged
 
   var does_load = true, is_saved = true
