@@ -1,10 +1,9 @@
 // These tests run the real main on a simulated machine.
-import random
-import server/scenarios { CommandResult, read_file, run_command, write_file }
+import server/scenarios { CommandResult, run_command, write_file }
 import ./command
-import ./computer { Outlook }
+import ./computer
 import ./game
-import ./helpers { dealt_file, played, saved_text }
+import ./helpers { dealt_file, played }
 import ./report
 import ./ring
 
@@ -274,94 +273,9 @@ test "hard plays a whole game against itself" with scenarios {
 }
 
 // The hints that two people on 7 pegs get.
-fn hints_for(seed: Int, typed: Str) -> List<Text> {
+pub fn hints_for(seed: Int, typed: Str) -> List<Text> {
   lines = transcript("--pegs 7 --seed {seed} -x human -o human --ascii", typed)
   lines.filter(line => line.starts_with("Try"))
-}
-
-test "a hint avoids a certain loss" with scenarios {
-  with_game(() => {
-    expect hints_for(2, "3, 3, hint")
-      == ["Try 4. Looking up to 6 stretches on, it leaves X 4 behind."]
-  })
-}
-
-test "a hint takes the wider of two wins, over a lead of 6" with scenarios {
-  with_game(() => {
-    expect hints_for(4, "3, 1, 2, 4, 4, hint")
-      == ["Try 4. It wins for O against any reply, by at least 4."]
-  })
-}
-
-test "a hint takes the narrower of two losses, and the lower of two equal wins" with scenarios {
-  with_game(() => {
-    expect hints_for(1, "1, 3, 3, 3, hint, 4, hint") == [
-      "Try 4. Against the best replies, X loses whichever card is played.",
-      "Try 2. It wins for O against any reply, by at least 2.",
-    ]
-  })
-}
-
-test "a hint takes a draw over being 5 behind" with scenarios {
-  with_game(() => {
-    expect hints_for(4, "3, 4, 4, 4, 4, hint")
-      == ["Try 3. Looking up to 6 stretches on, it leaves O level."]
-  })
-}
-
-test "each hint is the best card 6 stretches on, and says how its player will stand"
-    with scenarios {
-  var position = game.deal(9, 1), typed = List<Text>(), expected = List<Text>()
-  while position.turn is some(player) {
-    choice = computer.choose(position, 6)
-    Outlook { margin, lead } = choice.outlook
-    standing = if lead > 0 {
-      "{lead} ahead"
-    } else if lead < 0 {
-      "{lead.abs()} behind"
-    } else {
-      "level"
-    }
-
-    words = if margin > 0 {
-      "It wins for {player.label} against any reply, by at least {margin}."
-    } else if margin < 0 {
-      "Against the best replies, {player.label} loses whichever card is played."
-    } else {
-      "Looking up to 6 stretches on, it leaves {player.label} {standing}."
-    }
-
-    expected.push("Try {choice.card}. {words}")
-
-    // The players ignore the hints, so that the lead changes hands.
-    card = position.moves()[0]
-    typed.push("hint, {card}")
-    position = position.after(card)
-  }
-
-  for ending in [" ahead.", " behind.", " level."] {
-    expect expected.any(line => line.ends_with(ending))
-  }
-
-  for verb in [" wins ", " loses "] { expect expected.any(line => line.contains(verb)) }
-
-  with_game(() => {
-    hints =
-      transcript("--seed 1 -o human", typed.join(", ")).filter(line => line.starts_with("Try"))
-    expect hints == expected
-  })
-}
-
-test "the last hints of a game foretell its final score" with scenarios {
-  with_game(() => {
-    typed = "1, 1, 1, 2, 2, 1, 3, 3, 3, 4, 4, 4, hint, 3, hint, 3"
-    lines = transcript("--seed 1 --pegs 7 -o human", typed)
-    expect lines.filter(line => line.starts_with("Try") or line.starts_with("Final")) == [
-      "Try 3. Against the best replies, X loses whichever card is played.",
-      "Try 3. It wins for O against any reply, by at least 2.",
-      "Final score: X 13, O 15. O wins.",
-    ]
-  })
 }
 
 test "the seed that a game prints repeats it" with scenarios {
@@ -535,245 +449,5 @@ test "a ring or a seed beside --load is a wrong option, even the file's own" wit
       exit_code: 2,
       stderr: "pegs: --pegs and --seed can't go with --load (see --help)\n",
     }
-  })
-}
-
-test "hint hard looks further than hint, and neither plays a card" with scenarios {
-  with_game(() => {
-    said = answers("--seed 3", "hint, hint hard,   HINT   Hard , moves, 4")
-    expect said[..4] == [
-      ["Try 6. Looking up to 6 stretches on, it leaves X 2 behind."],
-      ["Try 4. Looking up to 12 stretches on, it leaves X 4 behind."],
-      ["Try 4. Looking up to 12 stretches on, it leaves X 4 behind."],
-      ["No card has been played."],
-    ]
-
-    expect said[4] == answers("--seed 3", "4")[0]
-    expect answers("--seed 3", "hint\thard") == [said[1]]
-  })
-}
-
-test "hint hard sees a loss that hint doesn't" with scenarios {
-  with_game(() => {
-    expect answers("--seed 3", "6, 1, hint hard, hint")[2..] == [
-      ["Try 4. Against the best replies, X loses whichever card is played."],
-      ["Try 4. Looking up to 6 stretches on, it leaves X 3 behind."],
-    ]
-  })
-}
-
-test "hint hard sees O's win in a loaded game, and has nothing to say once it's won"
-    with scenarios {
-  with_game(() => {
-    contents = saved_text(7, 4, "human", "human", "2 2 2 4 4 4 4")
-    write_file("game.txt", contents)
-    said = answers("--load game.txt", "hint hard, save again, 4, 4, hint hard, 2, hint hard")
-    expect said[0] == ["Try 4. It wins for O against any reply, by at least 2."]
-    expect read_file("again") == "{contents}promise 2\nafter 2 2 2 4 4 4 4 4\n"
-    expect said[4] == ["Try 2. It wins for O against any reply, by at least 2."]
-    expect said[5].has("Final score: X 5, O 7. O wins.")
-    expect said[6] == ["There's nothing left to play."]
-  })
-}
-
-test "hint hard works against easy, and after an undo" with scenarios {
-  with_game(() => {
-    write_file("game.txt", saved_text(9, 11, "human", "easy", "1 1 4 4 1 1 5 6 2"))
-    said = answers("--load game.txt", "hint hard, undo 3, hint hard, hint")
-    expect said[0] == ["Try 2. Looking up to 12 stretches on, it leaves X level."]
-    expect said[1][0] == "Took back 7 stretches."
-    expect said[2..] == [
-      ["Try 1. Looking up to 12 stretches on, it leaves X 3 behind."],
-      ["Try 4. Looking up to 6 stretches on, it leaves X 2 behind."],
-    ]
-  })
-}
-
-test "review finds nothing better than the cards that hint hard named" with scenarios {
-  with_game(() => {
-    said = answers("--seed 19", "hint hard, 6, hint hard, 5, review")
-    expect said[0] == ["Try 6. Looking up to 12 stretches on, it leaves X 4 behind."]
-    expect said[2] == ["Try 5. Looking up to 12 stretches on, it leaves X 3 behind."]
-    expect said[4] == ["No better card was found."]
-  })
-}
-
-test "hint hard names each card that hard plays, and review lists none" (seed: u8) with scenarios {
-  with_game(() => {
-    deal = "--pegs 7 --seed {seed}"
-    plays = transcript("{deal} -x hard -o hard").filter(line => line.contains(" plays "))
-    cards = plays.map(line => "{line["X plays ".size..].cut(':').0}")
-    typed = cards.map(card => "hint hard, {card}").join(", ")
-    said = answers("{deal} -o human", "{typed}, review")
-    for at, card in cards { expect said[2 * at][0].starts_with("Try {card}. ") }
-    expect said[2 * cards.size] == ["No better card was found."]
-  })
-}
-
-test "no other level can be asked for a hint" with scenarios {
-  with_game(() => {
-    typed = "hint easy, hint normal, hint 12, hint hard now"
-    refusal: List<Text> = ["That isn't a card's number or a command. Type help to see them."]
-    expect answers("--pegs 7 --seed 2 -o human", typed) == List.filled(4, refusal)
-  })
-}
-
-const hard_promise = "Try 4. It wins for O against any reply, by at least 4."
-const promise_kept = "Try 2. It wins for O against any reply, by at least 4."
-
-test "hint only differs from normal where normal would give up hard's promise" with scenarios {
-  with_game(() => {
-    expect hints_for(6, "3, 4, 4, 4, 4, hint")
-      == ["Try 4. Looking up to 6 stretches on, it leaves O 5 ahead."]
-
-    // Normal names the promised card too, which doesn't take the promise away.
-    expect hints_for(6, "3, 4, 4, hint hard, hint, 4, 4, hint, 2, 2, hint") == [
-      hard_promise,
-      "Try 4. Looking up to 6 stretches on, it leaves O 7 ahead.",
-      promise_kept,
-      "Try 2. Looking up to 6 stretches on, it leaves O 3 behind.",
-    ]
-  })
-}
-
-test "a promise outlasts an undo, and is the same if it's asked for again after a load"
-    with scenarios {
-  with_game(() => {
-    typed = "3, 4, 4, hint hard, 4, 4, 4, undo, hint, undo 1, 3, 4, 4, 4, 4, hint, save game.txt"
-    said = answers("--pegs 7 --seed 6 -o human", typed)
-    expect said[3] == [hard_promise]
-    expect said[8] == [promise_kept] and said[15] == [promise_kept]
-
-    resumed = answers("--load game.txt", "undo 4, hint hard, 4, 4, hint")
-    expect resumed[1] == [hard_promise] and resumed[4] == [promise_kept]
-  })
-}
-
-test "hint keeps a win on the turn that it's promised, even after an undo" with scenarios {
-  promise: Text = "Try 2. It wins for O against any reply, by at least 12."
-  with_game(() => {
-    expect hints_for(2, "3, 3, 4, hint, hint hard, hint, 2, undo, hint")
-      == ["Try 4. Looking up to 6 stretches on, it leaves O 5 ahead.", promise, promise, promise]
-  })
-}
-
-test "the win stays owed if hint names another card that can force it" with scenarios {
-  with_game(() => {
-    typed =
-      "4, 3, 3, hint hard, hint, 3, 3, hint, 1, 1, hint, 1, 1, hint, 3, hint, 4, 4, 2, hint, 2"
-    expect hints_for(0, typed) == [
-      "Try 1. It wins for O against any reply, by at least 2.",
-      "Try 3. Looking up to 6 stretches on, it leaves O 7 ahead.",
-      "Try 1. It wins for O against any reply, by at least 2.",
-      "Try 1. Looking up to 6 stretches on, it leaves O 3 ahead.",
-      "Try 3. It wins for O against any reply, by at least 2.",
-      "Try 4. It wins for O against any reply, by at least 2.",
-      "Try 2. It wins for O against any reply, by at least 2.",
-    ]
-
-    expect transcript("--pegs 7 --seed 0 -o human", typed).has("Final score: X 13, O 15. O wins.")
-  })
-}
-
-test "a promise outlasts a load, whether its card was played or not" with scenarios {
-  with_game(() => {
-    typed = "3, 4, 4, hint hard, save before.txt, 4, save after.txt"
-    expect answers("--pegs 7 --seed 6 -o human", typed)[3] == [hard_promise]
-    expect answers("--load before.txt", "4, 4, hint")[2] == [promise_kept]
-
-    later = "4, hint, 2, 2, hint, 2, 2, hint, 2, 1, hint, 1, 1, hint, 3, undo 4, 4, 4, hint"
-    lines = transcript("--load after.txt", later)
-    expect lines.filter(line => line.starts_with("Try") or line.starts_with("Final")) == [
-      promise_kept,
-      "Try 2. Looking up to 6 stretches on, it leaves O 3 behind.",
-      promise_kept,
-      "Try 1. It wins for O against any reply, by at least 4.",
-      "Try 3. It wins for O against any reply, by at least 4.",
-      "Final score: X 12, O 16. O wins.",
-      promise_kept,
-    ]
-  })
-}
-
-// The second review found this. Following hint hard once trades normal's promise for a wider one.
-test "so does a win that plain hint promised first" with scenarios {
-  with_game(() => {
-    typed =
-      "1, 3, 3, 1, 4, 6, 6, 4, 2, 2, 2, 6, 4, 1, hint, 2, 2, hint hard, 1, save game.txt, hint"
-    said = answers("--seed 296 -o human", typed)
-    expect said[14] == ["Try 2. It wins for O against any reply, by at least 12."]
-    expect said[17] == ["Try 1. It wins for O against any reply, by at least 25."]
-    expect answers("--load game.txt", "hint") == [said[20]]
-  })
-}
-
-// What two people might type on 7 pegs. They often ask hard and take its card, and now and then
-// undo.
-fn drawn_lines(seed: Int) -> List<Text> {
-  var record = History.new(7, seed), rng = random.new(seed), lines = List<Text>()
-  while lines.size < 200 {
-    if record.game.turn is none or (not record.plays.is_empty() and rng.below(5) == 0) {
-      stretch = 1 + rng.below(record.plays.size)
-      record.take_back(stretch)
-      lines.push("undo {stretch}")
-    }
-
-    if rng.below(3) == 0 { lines.push("hint hard") }
-    lines.push("hint")
-    card = if rng.below(3) > 0 {
-      computer.choose(record.game, 12).card
-    } else {
-      rng.choice(record.game.moves()) else panic("whoever has the turn has a card")
-    }
-
-    if record.game.refusal(card) is not none { panic("the test played a card that it can't") }
-    record.play(card)
-    lines.push("{card}")
-  }
-
-  lines
-}
-
-test "saving and loading, at any point, changes no later answer" (seed: Int, part: u8)
-    with scenarios {
-  lines = drawn_lines(seed)
-  with_game(() => {
-    options = "--pegs 7 --seed {seed} -o human"
-    _ = answers(options, "save game")
-    var resumed = List<List<Text>>()
-    for sitting in lines.chunks(2 + Int(part) % 20) {
-      resumed.extend(answers("--load game", "{sitting.join(", ")}, save game")[..sitting.size])
-    }
-
-    expect resumed == answers(options, lines.join(", "))
-  })
-}
-
-test "a game is saved as six lines unless hard has promised a win" with scenarios {
-  with_game(() => {
-    // Hard sees no win for X here, and it's only normal that promises one to O.
-    said = answers("--pegs 7 --seed 4 -o human", "hint hard, 3, 1, 2, 4, 4, hint, save game.txt")
-    expect said[6] == ["Try 4. It wins for O against any reply, by at least 4."]
-    expect read_file("game.txt") == saved_text(7, 4, "human", "human", "3 1 2 4 4")
-  })
-}
-
-test "a file with no promise loads with nothing owed" with scenarios {
-  with_game(() => {
-    write_file("game", saved_text(7, 6, "human", "human", "3 4 4 4 4"))
-    expect answers("--load game", "hint")
-      == [["Try 4. Looking up to 6 stretches on, it leaves O 5 ahead."]]
-  })
-}
-
-test "a false promise in a file gets hard's answer, and no more" with scenarios {
-  // O can win by 4 and no more after the first cards, and X can only lose after the second.
-  (cards, card, margin) = each(("3 4 4", 2, 5), ("3 4 4", 4, Int.max_value()), ("3 4 4 4", 4, 1))
-  honest = saved_text(7, 6, "human", "human", "{cards}")
-  with_game(() => {
-    write_file("honest", honest)
-    write_file("edited", "{honest}promise {margin}\nafter {cards} {card}\n")
-    expect answers("--load edited", "hint, hint hard")
-      == answers("--load honest", "hint hard, hint hard")
   })
 }
