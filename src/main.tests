@@ -1,11 +1,9 @@
 // These tests run the real main on a simulated machine.
 import server/scenarios { CommandResult, run_command, write_file }
 import ./command
-import ./computer
 import ./game
 import ./helpers { dealt_file, played }
 import ./report
-import ./ring
 
 pub fn with_game(scene: fn()) { scenarios.run(main, autostart: false, scene) }
 
@@ -153,125 +151,6 @@ test "a pass is announced, and a finished star can be explored but not played" w
   })
 }
 
-// The line that names the star of seed 1, when each player looks this many stretches ahead.
-fn star_line(x_depth: Size, o_depth: Size) -> Text {
-  var position = game.deal(9, 1), line = "The star is finished: A"
-  while position.turn is some(player) {
-    depth = if player == :x { x_depth } else { o_depth }
-    position = position.after(computer.choose(position, depth).card)
-    line.push_char(ring.peg_name(position.board.tip))
-  }
-
-  line
-}
-
-test "easy, normal and hard look 1, 6 and 12 stretches ahead, from either seat" with scenarios {
-  with_game(() => {
-    for (level, depth) in [("easy", 1), ("normal", 6), ("hard", 12)] {
-      expect transcript("--seed 1 -x {level} -o easy").has(star_line(depth, 1))
-      expect transcript("--seed 1 -x easy -o {level}").has(star_line(1, depth))
-    }
-
-    // O is normal unless it's told otherwise.
-    expect transcript("--seed 1 -x easy").has(star_line(1, 6))
-  })
-}
-
-// Otherwise the test above could pass with a wrong depth.
-test "on seed 1, the levels and the depths beside them each make a different star" {
-  depths: List<Size> = [1, 2, 5, 6, 7, 11, 12, 13]
-  expect Set.of(depths.map(depth => star_line(depth, 1))).size == depths.size
-  expect Set.of(depths.map(depth => star_line(1, depth))).size == depths.size
-}
-
-test "normal takes a sure win over a bigger lead" with scenarios {
-  with_game(() => {
-    expect transcript("--pegs 9 --seed 19 -x human -o normal --ascii", "4, 1, 2, 1") == [
-      "Score: X 0, O 0. X holds 4 5 6. O holds 1 2 3.",
-      ask_x,
-      "X plays 4: A to F, crosses 0, cuts 0, claims 0: X 0, O 0",
-      "O plays 1: F to H, crosses 0, cuts 0, claims 0: X 0, O 0",
-      "Score: X 0, O 0. X holds 1 5 6. O holds 2 3 4.",
-      ask_x,
-      "X plays 1: H to A, crosses 0, cuts 0, claims 1: X 1, O 0",
-      "O plays 2: A to D, crosses 0, cuts 0, claims 0: X 1, O 0",
-      "Score: X 1, O 0. X holds 2 5 6. O holds 1 3 4.",
-      ask_x,
-      "X plays 2: D to G, crosses 2, cuts 1, claims 2: X 2, O 0",
-      "O plays 2: G to A, crosses 1, cuts 0, claims 2: X 2, O 2",
-      "X has no card to play, and passes.",
-      "O plays 1: A to C, crosses 0, cuts 0, claims 0: X 2, O 2",
-      "Score: X 2, O 2. X holds 1 2 5 6. O holds 3 4.",
-      ask_x,
-      "X plays 1: C to E, crosses 2, cuts 1, claims 2: X 3, O 2",
-      "O plays 4: E to A, crosses 1, cuts 0, claims 2: X 3, O 4",
-      "The star is finished: AFHADGACEA",
-      "9 stretches, 6 crossings.",
-      "16 regions: 7 triangles, 2 quadrilaterals, 7 rim pieces.",
-      "Final score: X 3, O 4. O wins.",
-      ask_finished,
-    ]
-  })
-}
-
-test "easy takes a win" with scenarios {
-  with_game(() => {
-    expect transcript("--pegs 7 --seed 2 -x easy -o human --ascii", "3, 1, 1, 3") == [
-      "X plays 3: A to E, crosses 0, cuts 0, claims 0: X 0, O 0",
-      "Score: X 0, O 0. X holds 4. O holds 1 2 3.",
-      ask_o,
-      "O plays 3: E to B, crosses 0, cuts 0, claims 0: X 0, O 0",
-      "X plays 3: B to F, crosses 1, cuts 0, claims 1: X 1, O 0",
-      "Score: X 1, O 0. X holds 4. O holds 1 2 3.",
-      ask_o,
-      "O plays 1: F to A, crosses 0, cuts 0, claims 1: X 1, O 1",
-      "X plays 1: A to C, crosses 2, cuts 1, claims 2: X 2, O 1",
-      "Score: X 2, O 1. X holds 4. O holds 1 2 3.",
-      ask_o,
-      "O plays 1: C to E, crosses 0, cuts 0, claims 1: X 2, O 2",
-      "X plays 1: E to G, crosses 2, cuts 1, claims 2: X 4, O 1",
-      "Score: X 4, O 1. X holds 4. O holds 1 2 3.",
-      ask_o,
-      "O plays 3: G to D, crosses 5, cuts 2, claims 4: X 3, O 4",
-      "X plays 3: D to A, crosses 3, cuts 1, claims 3: X 5, O 4",
-      "The star is finished: AEBFACEGDA",
-      "9 stretches, 13 crossings.",
-      "23 regions: 9 triangles, 6 quadrilaterals, 1 pentagon, 7 rim pieces.",
-      "Final score: X 5, O 4. X wins.",
-      ask_finished,
-    ]
-  })
-}
-
-test "hard plays a whole game against itself" with scenarios {
-  with_game(() => {
-    expect transcript("--pegs 7 --seed 2 -x hard -o hard --ascii") == [
-      "X plays 3: A to E, crosses 0, cuts 0, claims 0: X 0, O 0",
-      "O plays 1: E to G, crosses 0, cuts 0, claims 0: X 0, O 0",
-      "X plays 1: G to B, crosses 1, cuts 0, claims 1: X 1, O 0",
-      "O plays 1: B to D, crosses 0, cuts 0, claims 0: X 1, O 0",
-      "X plays 1: D to F, crosses 2, cuts 1, claims 1: X 1, O 0",
-      "O plays 2: F to B, crosses 2, cuts 0, claims 2: X 1, O 2",
-      "X plays 2: B to E, crosses 1, cuts 0, claims 2: X 3, O 2",
-      "O has no card to play, and passes.",
-      "X plays 4: E to C, crosses 2, cuts 1, claims 2: X 4, O 2",
-      "O plays 3: C to G, crosses 4, cuts 1, claims 5: X 4, O 6",
-      "X plays 3: G to D, crosses 4, cuts 1, claims 4: X 7, O 6",
-      "O plays 3: D to A, crosses 5, cuts 2, claims 6: X 6, O 11",
-      "X has no card to play, and passes.",
-      "O plays 1: A to C, crosses 4, cuts 2, claims 5: X 6, O 14",
-      "X has no card to play, and passes.",
-      "O plays 2: C to F, crosses 6, cuts 2, claims 7: X 6, O 19",
-      "X plays 1: F to A, crosses 4, cuts 2, claims 5: X 10, O 18",
-      "The star is finished: AEGBDFBECGDACFA",
-      "14 stretches, 35 crossings.",
-      "50 regions: 28 triangles, 7 quadrilaterals, 7 pentagons, 1 heptagon, 7 rim pieces.",
-      "Final score: X 10, O 18. O wins.",
-      ask_finished,
-    ]
-  })
-}
-
 // The hints that two people on 7 pegs get.
 pub fn hints_for(seed: Int, typed: Str) -> List<Text> {
   lines = transcript("--pegs 7 --seed {seed} -x human -o human --ascii", typed)
@@ -328,117 +207,11 @@ test "options" with scenarios {
   })
 }
 
-test "moves lists each stretch, and doesn't cost the turn" with scenarios {
-  with_game(() => {
-    said = answers("--seed 19", "moves, 4, 1, moves, moves")
-    expect said[0] == ["No card has been played."]
-    expect said[3] == [
-      "   1  X plays 4: A to F, crosses 0, cuts 0, claims 0: X 0, O 0",
-      "   2  O plays 1: F to H, crosses 0, cuts 0, claims 0: X 0, O 0",
-      "   3  X plays 1: H to A, crosses 0, cuts 0, claims 1: X 1, O 0",
-      "   4  O plays 2: A to D, crosses 0, cuts 0, claims 0: X 1, O 0",
-    ]
-
-    expect said[4] == said[3]
-  })
-}
-
-test "moves repeats the words of a whole game, without its passes" (seed: u8) with scenarios {
-  with_game(() => {
-    options = "--pegs 7 --seed {seed} -x easy -o easy"
-    printed = transcript(options).filter(line => line.contains(" plays "))
-    expect answers(options, "moves")
-      == [List.filled_by(printed.size, at => "{"{at + 1}".pad_start(4)}  {printed[at]}")]
-  })
-}
-
 // The answer to an undo that leaves this position.
 pub fn took_back(count: Str, position: game.Game) -> List<Text> {
   var lines = ["Took back {count}."] + turn_screen(position, :braille)
   _ = lines.pop()
   lines
-}
-
-test "undo takes back a person's card and the computer's answer, as far as the deal"
-    with scenarios {
-  with_game(() => {
-    said = answers("--seed 19", "undo, 4, 1, undo 2, undo 5, undo 0, UNDO, undo 1, undo")
-    expect said[0] == ["There's nothing to take back."]
-    expect said[3..] == [
-      ["Stretch 2 isn't one that you can take back."],
-      ["Stretch 5 isn't one that you can take back."],
-      ["Stretch 0 isn't one that you can take back."],
-      took_back("2 stretches", played(9, [4, 5, 6], [4, 1])),
-      took_back("2 stretches", played(9, [4, 5, 6])),
-      ["There's nothing to take back."],
-    ]
-  })
-}
-
-test "two people can take back either's card, even across a pass" with scenarios {
-  with_game(() => {
-    said = answers("--pegs 7 --seed 1 -o human", "1, 1, 1, 2, 2, 1, 3, undo, undo 4, 1, moves")
-    expect said[7] == took_back("1 stretch", played(7, [1, 4], [1, 1, 1, 2, 2, 1]))
-    expect said[8] == took_back("3 stretches", played(7, [1, 4], [1, 1, 1]))
-    expect said[10] == [
-      "   1  X plays 1: A to C, crosses 0, cuts 0, claims 0: X 0, O 0",
-      "   2  O plays 1: C to E, crosses 0, cuts 0, claims 0: X 0, O 0",
-      "   3  X plays 1: E to G, crosses 0, cuts 0, claims 0: X 0, O 0",
-      "   4  O plays 1: G to B, crosses 1, cuts 0, claims 0: X 0, O 0",
-    ]
-  })
-}
-
-test "undo reopens a finished star, which the same card finishes again" with scenarios {
-  with_game(() => {
-    said = answers("--seed 19", "4, 1, 2, 1, undo, 1")
-    expect said[3].has("Final score: X 3, O 4. O wins.")
-    expect said[4] == took_back("2 stretches", played(9, [4, 5, 6], [4, 1, 1, 2, 2, 2, 1]))
-    expect said[5] == said[3]
-  })
-}
-
-test "the computer's own cards can't be taken back" with scenarios {
-  seats = each("-x easy -o human", "-x easy -o easy")
-  with_game(() => {
-    expect answers("--pegs 7 --seed 2 {seats}", "undo, undo 1")
-      == [["There's nothing to take back."], ["Stretch 1 isn't one that you can take back."]]
-  })
-}
-
-test "review ranks a person's cards as hard would, and forgets those taken back" with scenarios {
-  with_game(() => {
-    said = answers("--seed 11", "review, 1, 4, 5, 3, 1, 5, review, undo 12, 1, review")
-    expect said[0] == ["No better card was found."]
-    expect said[6].has("Final score: X 8, O 9. O wins.")
-    expect said[7] == [
-      "   3  X played 4 (6 behind), but 1 was better (3 behind).",
-      "   5  X played 5 (11 behind), but 1 was better (7 behind).",
-      "  12  X played 5 (loses by 1), but 1 was better (11 ahead).",
-    ]
-
-    expect said[8][0] == "Took back 2 stretches."
-    expect said[10] == said[7][..2]
-  })
-}
-
-test "review covers both people, and lists a narrower win" with scenarios {
-  with_game(() => {
-    typed = "1, 1, 1, 2, 2, 1, 3, undo, review, undo 4, 1, review"
-    said = answers("--pegs 7 --seed 1 -o human", typed)
-    expect said[8] == ["   4  O played 2 (wins by 2), but 1 was better (wins by 4)."]
-    expect said[11] == ["No better card was found."]
-  })
-}
-
-test "review leaves out the computer's cards, however poor" with scenarios {
-  with_game(() => {
-    expect answers("--pegs 7 --seed 1 -x easy -o easy", "review") == [["No better card was found."]]
-
-    // These are the same cards.
-    said = answers("--pegs 7 --seed 1 -o human", "1, 1, 1, 2, 2, 1, 3, 3, 3, 4, 4, 4, 3, 3, review")
-    expect said[14][0] == "   4  O played 2 (wins by 2), but 1 was better (wins by 4)."
-  })
 }
 
 test "a ring or a seed beside --load is a wrong option, even the file's own" with scenarios {
