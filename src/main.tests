@@ -1,6 +1,6 @@
 // Runs the real main on a simulated machine, for the tests in sessions/, which has a file for each
 // topic.
-import server/scenarios { run_command }
+import server/scenarios { CommandResult, run_command }
 import ./game
 
 pub fn with_game(scene: fn()) { scenarios.run(main, autostart: false, scene) }
@@ -11,11 +11,19 @@ pub const ask_finished = "Type review, undo, save, regions, picture or quit."
 
 fn is_prompt(line: Str) -> Bool { line == ask_x or line == ask_o or line == ask_finished }
 
-// All that a session prints after its heading. Here and in every other helper, `typed` is the lines
-// of input with a comma and a space between them, as in "4, hint hard, save game.txt".
+// Every helper takes what's `typed` as its lines with a comma and a space between them, as in
+// "4, hint hard, save game.txt".
+pub fn input_for(typed: Str) -> Text {
+  if typed.is_empty() { "" } else { "{typed.replace(", ", "\n")}\n" }
+}
+
+pub fn session(arguments: Str, typed: Str = "") -> CommandResult {
+  run_command(arguments, input: input_for(typed))
+}
+
+// All that a session prints after its heading. It has to end without an error.
 pub fn output(arguments: Str, typed: Str = "") -> List<Text> {
-  input = if typed.is_empty() { "" } else { "{typed.replace(", ", "\n")}\n" }
-  run = run_command(arguments, input: input)
+  run = session(arguments, typed)
   expect (run.exit_code, run.stderr) == (0, "")
   run.stdout.lines()[2..].map(line => "{line}")
 }

@@ -95,7 +95,7 @@ test "the cards may be broken at any of their spaces" {
   expect parse(played_file.replace("cards 4 1 1 2", broken)).contents() == played_file
 }
 
-test "anything but those six lines, in order and with valid values, is refused" {
+test "a line that's missing, out of place or badly written is refused, with its number" {
   (right, wrong, number) = each(
     ("Thread", "\nThread", 1),
     ("Pegs", "Pegs too", 1),

@@ -1,7 +1,9 @@
 // What `--load` resumes, and which files it refuses.
-import server/scenarios { CommandResult, read_file, run_command, write_file }
+import server/scenarios { CommandResult, read_file, write_file }
 import ../helpers { mailed, played, played_file, saved_text, unplayable_file }
-import ../main { answers, ask_finished, output, took_back, transcript, turn_screen, with_game }
+import ../main {
+  answers, ask_finished, output, session, took_back, transcript, turn_screen, with_game,
+}
 
 test "a saved game resumes as it was left, and can be taken back to the deal" with scenarios {
   with_game(() => {
@@ -39,7 +41,7 @@ const mailed_file =
 test "a mailed game loads, and the computer takes over a seat and its stretches" with scenarios {
   with_game(() => {
     write_file("mail.txt", mailed_file)
-    expect run_command("--load mail.txt -o hard").stdout.lines()[..6] == [
+    expect session("--load mail.txt -o hard").stdout.lines()[..6] == [
       "Thread Around the Pegs: 7 pegs, seed 1.",
       "X is human, and O is hard. Type help for the rules.",
       "Resumed after 5 stretches.",
@@ -91,7 +93,7 @@ test "a file that can't be loaded is named, and nothing else is printed" with sc
 
   with_game(() => {
     write_file("bad game.txt", contents)
-    expect run_command("--load 'bad game.txt' -x easy", input: "moves\n")
+    expect session("--load 'bad game.txt' -x easy", "moves")
       == CommandResult { exit_code: 1, stderr: "pegs: can't load bad game.txt: {why}\n" }
   })
 }
@@ -105,7 +107,7 @@ test "a file that can't be read is named too" with scenarios {
 
   with_game(() => {
     write_file("games/picture", [0xff, 0xd8])
-    expect run_command("--load {name}")
+    expect session("--load {name}")
       == CommandResult { exit_code: 1, stderr: "pegs: can't load {name}: {why}\n" }
   })
 }

@@ -1,11 +1,11 @@
 // The command line's options, and the deal that they choose.
-import server/scenarios { CommandResult, run_command, write_file }
+import server/scenarios { CommandResult, write_file }
 import ../helpers { dealt_file }
-import ../main { transcript, with_game }
+import ../main { session, transcript, with_game }
 
 test "the ring and the seed that are asked for are the ones that are dealt" with scenarios {
   with_game(() => {
-    expect run_command("--pegs 13 --seed 9999 -o hard").stdout.lines()[..2] == [
+    expect session("--pegs 13 --seed 9999 -o hard").stdout.lines()[..2] == [
       "Thread Around the Pegs: 13 pegs, seed 9999.",
       "X is human, and O is hard. Type help for the rules.",
     ]
@@ -17,9 +17,9 @@ test "the ring and the seed that are asked for are the ones that are dealt" with
 
 test "the seed that a game prints repeats it" with scenarios {
   with_game(() => {
-    first = run_command("-x easy -o easy").stdout
+    first = session("-x easy -o easy").stdout
     seed = first.lines()[0].cut_last(' ').1 else panic("the heading ends with the seed")
-    expect run_command("-x easy -o easy --seed {seed.trim_suffix(".")}").stdout == first
+    expect session("-x easy -o easy --seed {seed.trim_suffix(".")}").stdout == first
   })
 }
 
@@ -31,24 +31,27 @@ test "games without a seed get different deals" with scenarios {
   })
 }
 
-test "options" with scenarios {
+test "a ring or a seat that doesn't exist is a wrong option" with scenarios {
   with_game(() => {
     refused = CommandResult {
       exit_code: 2,
       stderr: "pegs: --pegs: must be 7, 9, 11 or 13 (see --help)\n",
     }
 
-    for pegs in [5, 8, 15] { expect run_command("--pegs {pegs}") == refused }
-    expect run_command("-o nobody").exit_code == 2
-    expect run_command("--ascii", input: "help\nregions\n").stdout.is_ascii()
+    for pegs in [5, 8, 15] { expect session("--pegs {pegs}") == refused }
+    expect session("-o nobody").exit_code == 2
   })
+}
+
+test "all that's printed with --ascii is ASCII" with scenarios {
+  with_game(() => { expect session("--ascii", "help, regions").stdout.is_ascii() })
 }
 
 test "a ring or a seed beside --load is a wrong option, even the file's own" with scenarios {
   options = each("--load game.txt --seed 19", "--pegs 9 --load game.txt", "--load missing --seed 1")
   with_game(() => {
     write_file("game.txt", dealt_file)
-    expect run_command(options) == CommandResult {
+    expect session(options) == CommandResult {
       exit_code: 2,
       stderr: "pegs: --pegs and --seed can't go with --load (see --help)\n",
     }

@@ -50,8 +50,7 @@ test "the win stays owed if hint names another card that can force it" with scen
   })
 }
 
-test "a promise outlasts an undo, and is the same if it's asked for again after a load"
-    with scenarios {
+test "a promise outlasts an undo, in a loaded game too" with scenarios {
   with_game(() => {
     typed = "3, 4, 4, hint hard, 4, 4, 4, undo, hint, undo 1, 3, 4, 4, 4, 4, hint, save game.txt"
     said = answers("--pegs 7 --seed 6 -o human", typed)
@@ -60,6 +59,7 @@ test "a promise outlasts an undo, and is the same if it's asked for again after 
 
     resumed = answers("--load game.txt", "undo 4, hint hard, 4, 4, hint")
     expect resumed[1] == [hard_promise] and resumed[4] == [promise_kept]
+    expect answers("--load game.txt", "undo 4, 4, 4, hint")[3] == [promise_kept]
   })
 }
 
@@ -83,8 +83,8 @@ test "a promise outlasts a load, whether its card was played or not" with scenar
   })
 }
 
-// The second review found this. Following hint hard once trades normal's promise for a wider one.
-test "so does a win that plain hint promised first" with scenarios {
+// Following hint hard once trades normal's promise for a wider one.
+test "a win that plain hint promised first outlasts a load" with scenarios {
   with_game(() => {
     typed =
       "1, 3, 3, 1, 4, 6, 6, 4, 2, 2, 2, 6, 4, 1, hint, 2, 2, hint hard, 1, save game.txt, hint"

@@ -1,11 +1,11 @@
 // What `save` writes, and which files it may replace.
 import sim
 import tasks
-import server/scenarios { CommandResult, check_concurrent, read_file, run_command, write_file }
+import server/scenarios { CommandResult, check_concurrent, read_file, write_file }
 import ../helpers { dealt_file, mailed, played_file, unplayable_file }
-import ../main { answers, with_game }
+import ../main { answers, input_for, session, with_game }
 
-test "save writes six lines, and the game goes on if it can't" with scenarios {
+test "save writes the game as it stands, and play goes on if it can't" with scenarios {
   with_game(() => {
     write_file("notes.txt", "Buy more thread.\n")
     typed = "save, save notes.txt, save nowhere/game.txt, save My Game.txt, 4, 1"
@@ -61,7 +61,7 @@ test "save leaves notes that are headed with the title, two games, and a card th
       expect read_file(name) == contents
     }
 
-    expect run_command("--load notes.txt") == CommandResult {
+    expect session("--load notes.txt") == CommandResult {
       exit_code: 1,
       stderr: "pegs: can't load notes.txt: line 2 should be pegs, and then 7, 9, 11 or 13\n",
     }
@@ -94,15 +94,15 @@ test "two games can save to one name at once" with scenarios {
   is_new = each(false, true)
   with_game(() => {
     if not is_new { write_file("game.txt", played_file) }
-    typed = "save game.txt\n"
-    check_concurrent("--seed 1", "--seed 2", first_input: typed, second_input: typed)
+    input = input_for("save game.txt")
+    check_concurrent("--seed 1", "--seed 2", first_input: input, second_input: input)
   })
 }
 
 test "a game that's loaded during a save is the old one or the new" with scenarios {
   with_game(() => {
     write_file("game.txt", played_file)
-    check_concurrent("--seed 1", "--load game.txt", first_input: "save game.txt\n")
+    check_concurrent("--seed 1", "--load game.txt", first_input: input_for("save game.txt"))
   })
 }
 
