@@ -89,6 +89,14 @@ test "a file that can't be loaded is named, and nothing else is printed" with sc
     ("{played_file}Your turn!\n", "line 7 should be blank, more cards or a promise"),
     ("{played_file}\n2 2\n", "line 8 should be blank, as the line before it is"),
     (played_file.replace("pegs 9", "pegs 8"), "line 2 should be pegs, and then 7, 9, 11 or 13"),
+    (
+      "{saved_text(7, 6, "human", "human", "3 4 4")}promise 0\nafter 3 4 4 4\n",
+      "line 7 should be promise, and then a margin above 0",
+    ),
+    (
+      "{saved_text(7, 6, "human", "human", "3\n4 4")}promise 4\nafter 3 4\n4 9\n",
+      "line 9 should be after, and then cards that can be played",
+    ),
   )
 
   with_game(() => {

@@ -112,9 +112,21 @@ test "a file with no promise loads with nothing owed" with scenarios {
   })
 }
 
+test "a wrapped promise is kept, and is saved unwrapped with the next" with scenarios {
+  six_lines = saved_text(7, 6, "human", "human", "3 4 4 4 4")
+  with_game(() => {
+    write_file("game.txt", "{six_lines}promise\n4\nafter 3 4\n4\u{a0}4\n")
+    expect answers("--load game.txt", "hint, save copy.txt")
+      == [[promise_kept], ["Saved 5 stretches to copy.txt."]]
+    expect read_file("copy.txt")
+      == "{six_lines}promise 4\nafter 3 4 4 4\npromise 4\nafter 3 4 4 4 4 2\n"
+  })
+}
+
 test "a false promise in a file gets hard's answer, and no more" with scenarios {
   // O can win by 4 and no more after the first cards, and X can only lose after the second.
-  (cards, card, margin) = each(("3 4 4", 2, 5), ("3 4 4", 4, Int.max_value()), ("3 4 4 4", 4, 1))
+  (cards, card, margin) =
+    each(("3 4 4", 2, 5), ("3 4 4", 2, 99), ("3 4 4", 4, Int.max_value()), ("3 4 4 4", 4, 1))
   honest = saved_text(7, 6, "human", "human", "{cards}")
   with_game(() => {
     write_file("honest", honest)

@@ -2,7 +2,7 @@
 import server/scenarios { run_command }
 import ../command
 import ../helpers { played }
-import ../main { ask_finished, ask_o, ask_x, output, transcript, turn_screen, with_game }
+import ../main { answers, ask_finished, ask_o, ask_x, output, transcript, turn_screen, with_game }
 import ../picture
 import ../report
 
@@ -31,6 +31,28 @@ test "two people take turns, and a mistake doesn't cost one" with scenarios {
   })
 }
 
+test "neither a refused card nor a line that isn't a command is played" with scenarios {
+  no_command: Text = "That isn't a card's number or a command. Type help to see them."
+  with_game(() => {
+    typed = "1, 5, 0, -1, five, 3 4, 99999999999999999999, 1, 6, 5, moves"
+    said = answers("--seed 1 -o human", typed)
+    expect said[1..7] == [
+      ["You can't play 5: it isn't in your hand."],
+      ["You can't play 0: it isn't in your hand."],
+      ["You can't play -1: it isn't in your hand."],
+      [no_command],
+      [no_command],
+      [no_command],
+    ]
+
+    expect said[10] == [
+      "   1  X plays 1: A to C, crosses 0, cuts 0, claims 0: X 0, O 0",
+      "   2  O plays 1: C to E, crosses 0, cuts 0, claims 0: X 0, O 0",
+      "   3  X plays 5: E to B, crosses 1, cuts 0, claims 1: X 1, O 0",
+    ]
+  })
+}
+
 test "each turn shows the board as it stands, and the cards of whoever is to play" with scenarios {
   (flag, style) = each(("", picture.Style.braille), ("--ascii", picture.Style.ascii))
   start = played(9, [1, 5, 6])
@@ -46,7 +68,7 @@ test "each turn shows the board as it stands, and the cards of whoever is to pla
 test "a command prints its answer, and asks the same player again" with scenarios {
   position = played(9, [1, 5, 6], [1, 1, 5, 4])
   screen = turn_screen(position, :braille)
-  answers: List<(Text, List<Text>)> = [
+  commands: List<(Text, List<Text>)> = [
     ("picture", screen),
     ("", screen),
     ("regions", report.regions(position.board) + [ask_x]),
@@ -54,10 +76,33 @@ test "a command prints its answer, and asks the same player again" with scenario
   ]
 
   with_game(() => {
-    for (typed, answer) in answers {
+    for (typed, answer) in commands {
       expected = screen + answer + ["The star is left unfinished, at X 1, O 1."]
       expect output("--seed 1", "1, 5, {typed}").last_items(expected.size) == expected
     }
+  })
+}
+
+test "commands have short forms, and nothing is read after quitting" with scenarios {
+  screen = turn_screen(played(9, [1, 5, 6], [1, 1, 5, 4]), :ascii)
+  regions: List<Text> = [
+    "shape          owner       area  corners",
+    "triangle       X       10.2303%  AC/EB C E",
+    "triangle       O        0.6566%  B AC/EB AC/BG",
+    "rim piece      -       40.7923%  AC/BG AC/EB E F G",
+    "rim piece      -       35.8804%  A AC/BG G H I",
+    "rim piece      -        6.5485%  C D E",
+    "rim piece      -        3.1207%  A B AC/BG",
+    "rim piece      -        2.7713%  B C AC/EB",
+    "7 regions: 2 triangles, 5 rim pieces.",
+    ask_x,
+  ]
+
+  help = command.help.lines().map(line => "{line}") + [ask_x]
+  expected = regions + screen + screen + help + ["The star is left unfinished, at X 1, O 1."]
+  with_game(() => {
+    lines = output("--seed 1 --ascii", "1, 5, regions, , P, ?, q, 4")
+    expect lines.last_items(expected.size) == expected
   })
 }
 
@@ -117,5 +162,34 @@ test "a finished star is drawn above its summary, and quitting adds nothing" wit
   expected = picture.draw(board, :braille) + [""] + report.finished_star(board) + [ask_finished]
   with_game(() => {
     expect output("--seed 1 --pegs 7 -x easy -o easy", "quit").last_items(expected.size) == expected
+  })
+}
+
+test "equal scores are a draw" with scenarios {
+  with_game(() => {
+    said = answers("--pegs 7 --seed 4 -o human", "2, 1, 1, 1, 1, 2, 1, hint, R, quit")
+    expect said[5].last_items(4) == [
+      "The star is finished: ADFACEA",
+      "6 stretches, 3 crossings.",
+      "10 regions: 4 triangles, 1 quadrilateral, 5 rim pieces.",
+      "Final score: X 2, O 2. It's a draw.",
+    ]
+
+    expect said[6] == ["You can't play 1: the star is finished."]
+    expect said[7] == ["There's nothing left to play."]
+    expect said[8] == [
+      "shape          owner       area  corners",
+      "triangle       X       16.8842%  A C AD/CE",
+      "triangle       X        2.3142%  AD/CE D DF/CE",
+      "triangle       O       16.8842%  A DF/EA F",
+      "triangle       O        2.3142%  E DF/EA DF/CE",
+      "quadrilateral  -       18.7400%  A AD/CE DF/CE DF/EA",
+      "rim piece      -       13.0550%  A B C",
+      "rim piece      -       13.0550%  A F G",
+      "rim piece      -        6.0125%  C D AD/CE",
+      "rim piece      -        6.0125%  E F DF/EA",
+      "rim piece      -        4.7282%  D E DF/CE",
+      "10 regions: 4 triangles, 1 quadrilateral, 5 rim pieces.",
+    ]
   })
 }
