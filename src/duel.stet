@@ -9,7 +9,8 @@ import ./picture { Style }
 import ./player { Player, Seat }
 import ./report
 import ./ring { Card }
-import ./saved { SavedGame }
+import ./save_format { SavedGame }
+import ./saved
 
 pub data Duel { history: History, adviser: Hints, x: Seat, o: Seat, style: Style }
 
@@ -172,7 +173,7 @@ fn Duel.review(self) {
 }
 
 fn Duel.save(self, name: Str) {
-  SavedGame { history: @history, adviser: @adviser, x: @x, o: @o }.write(name) catch _ {
+  saved.write(SavedGame { history: @history, adviser: @adviser, x: @x, o: @o }, name) catch _ {
     Console.print("Can't save to {name}.")
     return
   }

@@ -8,7 +8,8 @@ import ./player { Seat }
 import ./ring { PegCount }
 import ./picture
 import ./report
-import ./saved { SavedGame }
+import ./save_format { SavedGame }
+import ./saved
 
 // Thread Around the Pegs: a string art duel. Type help in the game for the rules.
 data Options {
