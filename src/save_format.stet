@@ -7,119 +7,143 @@ import ./ring { Card, PegCount }
 pub data SavedGame { history: History, adviser: Hints, x: Seat, o: Seat }
 
 const title = "Thread Around the Pegs"
+const seat_names = "human, easy, normal or hard"
+const byte_order_mark = "\u{feff}"
 
 // A line that's missing, or isn't what the format has in its place.
 pub data BadLine { number: Int, expected: Text }
 
-fn listed(cards: [Card]) -> Text { cards.map(card => " {card}").join("") }
+fn each_after_a_space(cards: [Card]) -> Text { cards.map(card => " {card}").join("") }
 
 pub fn text_of(game: SavedGame) -> Text {
-  promises =
-    game.adviser.promises.map((cards, margin) => "promise {margin}\nafter{listed(cards)}\n")
+  promises = game.adviser.promises.map(
+    (cards, margin) => "promise {margin}\nafter{each_after_a_space(cards)}\n"
+  )
   """
     {title}
     pegs {game.history.game.board.pegs}
     seed {game.history.seed}
     x {game.x.name}
     o {game.o.name}
-    cards{listed(game.history.cards())}
+    cards{each_after_a_space(game.history.cards())}
     {promises.join("")}
     """
 }
 
+// Goes through a saved game from its first line to its last. Each `read_` method moves past what it
+// reads, or fails with the line where that should have begun.
+type Reader { text: Text, line_start: Size = 0, line_number: Int = 1 }
+
 // Mail puts in no-break spaces, which look just like the plain ones.
-pub fn with_plain_spaces(text: Str) -> Text { text.replace("\u{a0}", " ") }
+fn Reader.new(text: Str) -> Reader { Reader { text: text.replace("\u{a0}", " ") } }
 
-pub fn is_title(line: Str) -> Bool { line.words().list().join(" ") == title }
+fn Reader.is_at_end(self) -> Bool { @line_start == @text.size }
 
-// The words after the key, if the file has a line of this number that starts with it.
-fn values(lines: [Str], number: Int, key: Str) -> List<Str>? {
-  words = (try lines.get(number - 1)).words().list()
+// The line that's to be read next, which is empty at the end of the text.
+fn Reader.line(self) -> Str { @text[@line_start..].cut('\n').0 }
+
+fn Reader.advance(edit self) {
+  @line_start += @line().size
+  if not @is_at_end() { @line_start += "\n".size }
+  @line_number += 1
+}
+
+// The line's other words, if its first is the key.
+fn Reader.words_after(self, key: Str) -> List<Str>? {
+  words = @line().words().list()
   if words.first() != key { return none }
   copy words[1..]
 }
 
-fn only_value(lines: [Str], number: Int, key: Str) -> Str? {
-  [value] = try values(lines, number, key) else return none
+fn Reader.bad_line(self, take expected: Text) -> BadLine {
+  BadLine { number: @line_number, expected }
+}
+
+fn Reader.is_at_title(self) -> Bool { @line().words().list().join(" ") == title }
+
+pub fn is_title(line: Str) -> Bool { Reader.new(line).is_at_title() }
+
+fn Reader.read_title(edit self) {
+  if not @is_at_title() { fail @bad_line(title) }
+  @advance()
+}
+
+// Reads the key and one word, which `convert` has to accept. `wanted` describes such a word.
+fn Reader.read_word<T: Owned>(edit self, key: Str, wanted: Str, convert: fn(Str) -> T?) -> T {
+  bad_line = @bad_line("{key}, and then {wanted}")
+  some([word]) = @words_after(key) else fail bad_line
+  value = convert(word) else fail bad_line
+  @advance()
   value
 }
 
-fn parse_pegs(word: Str?) -> PegCount? { PegCount.of(try word?.to_int()) }
+// The same for a key and any count of numbers, which may run on over the lines that follow, since
+// mail wraps a long one.
+fn Reader.read_numbers<T: Owned>(edit self, key: Str, wanted: Str, convert: fn([Int]) -> T?) -> T {
+  bad_line = @bad_line("{key}, and then {wanted}")
+  words = @words_after(key) else fail bad_line
+  var numbers = to_numbers(words) else fail bad_line
+  @advance()
+  while to_numbers(@line().words().list()) is some(more) and not more.is_empty() {
+    numbers.extend(more)
+    @advance()
+  }
 
-fn parse_seat(word: Str?) -> Seat? { Seat.from_name(try word) }
+  convert(numbers) else fail bad_line
+}
 
-fn parse_numbers(words: List<Str>?) -> List<Int>? {
+fn to_numbers(words: [Str]) -> List<Int>? {
   var numbers = List<Int>()
-  for word in try words { numbers.push(try word.to_int()) }
+  for word in words { numbers.push(try word.to_int()) }
   numbers
 }
 
-// The numbers after the key on the line `next`, and on any lines that they run on to, since mail
-// wraps a long one. Moves `next` past those lines.
-fn read_numbers(lines: [Str], edit next: Int, key: Str) -> List<Int>? {
-  var numbers = try parse_numbers(values(lines, next, key))
-  loop {
-    next += 1
-    more = parse_numbers(lines.get(next - 1)?.words().list()) else return numbers
-    if more.is_empty() { return numbers }
-    numbers.append(more)
-  }
-}
-
-fn parse_margin(numbers: List<Int>?) -> Margin? {
-  [number] = try numbers else return none
+fn to_margin(numbers: [Int]) -> Margin? {
+  [number] = numbers else return none
   Margin.of(number)
 }
 
-fn parse_promised_cards(pegs: PegCount, seed: Int, numbers: List<Int>?) -> List<Card>? {
-  played = history.replay(pegs, seed, try numbers) catch RefusedCard(_) { return none }
+fn to_promised_cards(pegs: PegCount, seed: Int, numbers: [Int]) -> List<Card>? {
+  played = history.replay(pegs, seed, numbers) catch RefusedCard(_) { return none }
   if played.plays.is_empty() { none } else { played.cards() }
 }
 
-// The promises from the line `next` on, which it moves past them. A margin is taken on trust, since
-// a search could take seconds, and a hint only ever says what its own search has found.
-fn read_promises(lines: [Str], edit next: Int, pegs: PegCount, seed: Int) -> Hints {
+// A margin is taken on trust, since a search could take seconds, and a hint only ever says what its
+// own search has found.
+fn Reader.read_promises(edit self, pegs: PegCount, seed: Int) -> Hints {
   var adviser = Hints.new()
-  while values(lines, next, "promise") is not none {
-    margin_line = next
-    margin = parse_margin(read_numbers(lines, edit next, "promise"))
-      else fail BadLine { number: margin_line, expected: "promise, and then a margin above 0" }
-    cards_line = next
-    cards = parse_promised_cards(pegs, seed, read_numbers(lines, edit next, "after"))
-      else fail BadLine { number: cards_line, expected: "after, and then cards that can be played" }
+  while @words_after("promise") is not none {
+    margin = @read_numbers("promise", "a margin above 0", to_margin)
+    cards = @read_numbers("after", "cards that can be played", numbers => {
+      to_promised_cards(pegs, seed, numbers)
+    })
+
     adviser.remember(cards, margin)
   }
 
   adviser
 }
 
-pub fn parse(contents: Str) -> SavedGame {
-  text = with_plain_spaces(contents)
-  lines = text.lines()
-  if lines.is_empty() or not is_title(lines[0]) { fail BadLine { number: 1, expected: title } }
-  pegs = parse_pegs(only_value(lines, 2, "pegs"))
-    else fail BadLine { number: 2, expected: "pegs, and then 7, 9, 11 or 13" }
-  seed = only_value(lines, 3, "seed")?.to_int()
-    else fail BadLine { number: 3, expected: "seed, and then a whole number" }
-  x = parse_seat(only_value(lines, 4, "x"))
-    else fail BadLine { number: 4, expected: "x, and then human, easy, normal or hard" }
-  o = parse_seat(only_value(lines, 5, "o"))
-    else fail BadLine { number: 5, expected: "o, and then human, easy, normal or hard" }
-
-  var next = 6
-  cards = read_numbers(lines, edit next, "cards")
-    else fail BadLine { number: 6, expected: "cards, and then the number of each" }
-  adviser = read_promises(lines, edit next, pegs, seed)
-  for number in next..=lines.size {
-    if lines[number - 1].trim().is_empty() { continue }
-    expected = if number == next {
-      "blank, more cards or a promise"
-    } else {
-      "blank, as the line before it is"
-    }
-
-    fail BadLine { number, expected }
+fn Reader.read_blank_end(edit self) {
+  var expected: Str = "blank, more cards or a promise"
+  while not @is_at_end() {
+    if not @line().trim().is_empty() { fail @bad_line(expected) }
+    @advance()
+    expected = "blank, as the line before it is"
   }
+}
 
+pub fn parse(text: Str) -> SavedGame {
+  var reader = Reader.new(text.trim_prefix(byte_order_mark))
+  reader.read_title()
+  pegs = reader.read_word("pegs", "7, 9, 11 or 13", word => PegCount.of(try word.to_int()))
+  seed = reader.read_word("seed", "a whole number", word => word.to_int())
+  x = reader.read_word("x", seat_names, word => Seat.from_name(word))
+  o = reader.read_word("o", seat_names, word => Seat.from_name(word))
+  cards = reader.read_numbers("cards", "the number of each", numbers => some(copy numbers))
+  adviser = reader.read_promises(pegs, seed)
+  reader.read_blank_end()
+
+  // The cards are played last, so that a bad line is reported before a card that's refused.
   SavedGame { history: history.replay(pegs, seed, cards), adviser, x, o }
 }

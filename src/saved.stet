@@ -18,8 +18,7 @@ fn starts_with_title(path: Path) -> Bool {
   if io.stat(path)?.kind != :file { return false }
 
   var reader = io.reader(path)
-  reader.read_line(max_title_bytes) is some(line)
-    and save_format.is_title(save_format.with_plain_spaces(line.utf8_lossy()))
+  reader.read_line(max_title_bytes) is some(line) and save_format.is_title(line.utf8_lossy())
 }
 
 // What to write over a file that holds these bytes, or is missing. Fails if it has to be left

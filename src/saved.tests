@@ -3,8 +3,8 @@ import ./helpers { played_file }
 import ./hints { Hints }
 import ./history { History }
 import ./save_format { drawn, text_of }
-import ./ring
-import ./player
+import ./ring { PegCount }
+import ./player { Seat }
 
 with Fs, Disk, FileInfo, FileControl = FakeDisk.new()
 
@@ -30,12 +30,7 @@ test "a power cut leaves the old game or the new one, and the new one if it was 
   expect left == text_of(dealt(2)) or (not is_saved and left == text_of(dealt(1)))
 }
 
-test "any game reads back just as it was saved" (
-  pegs: ring.PegCount,
-  seed: Int,
-  x: player.Seat,
-  o: player.Seat,
-) {
+test "any game reads back just as it was saved" (pegs: PegCount, seed: Int, x: Seat, o: Seat) {
   game = drawn(pegs, seed, x, o)
   write(game, "game")
   expect load("game") == game
