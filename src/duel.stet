@@ -3,7 +3,7 @@ import io
 import ./command
 import ./computer
 import ./game { Game }
-import ./hints { Hints, hard_depth, normal_depth }
+import ./hints { Promises, hard_depth, normal_depth }
 import ./history { History, Play, cards_of }
 import ./picture { Style }
 import ./player { Player, Seat }
@@ -12,7 +12,7 @@ import ./ring { Card }
 import ./save_format { SavedGame }
 import ./saved
 
-pub data Duel { history: History, adviser: Hints, x: Seat, o: Seat, style: Style }
+pub data Duel { history: History, promises: Promises, x: Seat, o: Seat, style: Style }
 
 fn Duel.seat(self, player: Player) -> Seat {
   match player {
@@ -173,7 +173,7 @@ fn Duel.review(self) {
 }
 
 fn Duel.save(self, name: Str) {
-  saved.write(SavedGame { history: @history, adviser: @adviser, x: @x, o: @o }, name) catch _ {
+  saved.write(SavedGame { history: @history, promises: @promises, x: @x, o: @o }, name) catch _ {
     Console.print("Can't save to {name}.")
     return
   }
@@ -200,8 +200,8 @@ pub fn Duel.run(edit self) {
       some(:review) => @review()
       some(:save(some(name))) => @save(name)
       some(:save(none)) => Console.print("Type save and a file's name.")
-      some(:hint) => Console.print(@adviser.ask(@history, normal_depth))
-      some(:hint_hard) => Console.print(@adviser.ask(@history, hard_depth))
+      some(:hint) => Console.print(@promises.ask(@history, normal_depth))
+      some(:hint_hard) => Console.print(@promises.ask(@history, hard_depth))
       some(:help) => Console.print(command.help)
       some(:quit) => break
       none => Console.print("That isn't a card's number or a command. Type help to see them.")

@@ -14,29 +14,29 @@ pub type Margin = Int where it >= 1
 // Hard can promise a win that's too far off for normal to see, so later hints have to be told of
 // it. Each key is a game's cards, ending with one that a hint named, and its value is the margin
 // that's owed to whoever plays that card. Nothing is removed, so a promise outlasts an undo.
-pub type Hints { pub readonly promises: Map<List<Card>, Margin> }
+pub type Promises { pub readonly margins: Map<List<Card>, Margin> }
 
-pub fn Hints.new() -> Hints { Hints { promises: Map() } }
+pub fn Promises.new() -> Promises { Promises { margins: Map() } }
 
-pub fn Hints.remember(edit self, cards: [Card], margin: Margin) {
-  edit widest = @promises.get_or_insert(cards, margin)
+pub fn Promises.remember(edit self, cards: [Card], margin: Margin) {
+  edit widest = @margins.get_or_insert(cards, margin)
   widest = max(widest, margin)
 }
 
 // The margin that the player to move was promised and has followed the hints for since, or else 0.
-fn Hints.owed(self, history: History) -> Int {
+fn Promises.owed(self, history: History) -> Int {
   var margin = 0, cards = List<Card>()
   for play in history.plays {
     cards.push(play.card)
     if play.player == history.game.turn {
       had_a_choice = play.before.moves().size > 1
-      margin = max(@promises.get(cards) else 0, if had_a_choice { 0 } else { margin })
+      margin = max(@margins.get(cards) else 0, if had_a_choice { 0 } else { margin })
     }
   }
 
   // A win is owed from the moment that it's promised, before its card is played.
   for card in history.game.moves() {
-    margin = max(margin, @promises.get(cards[..] + [card]) else 0)
+    margin = max(margin, @margins.get(cards[..] + [card]) else 0)
   }
 
   margin
@@ -108,7 +108,7 @@ pub proof fn advice_only_claims_a_sure_win(game: Game, player: Player, depth: Si
   }
 }
 
-pub fn Hints.ask(edit self, history: History, depth: Size) -> Text {
+pub fn Promises.ask(edit self, history: History, depth: Size) -> Text {
   player = history.game.turn else return "There's nothing left to play."
   advice = advise(history.game, depth, @owed(history))
   card = advice.choice.card

@@ -3,7 +3,7 @@ import ./history { replay }
 import ./ring { PegCount }
 
 // The card that a hint names, and the margin that it promises, if any, read back from its words.
-fn Hints.read(edit self, history: History, depth: Size) -> (Card, Int?) {
+fn Promises.read(edit self, history: History, depth: Size) -> (Card, Int?) {
   line = @ask(history, depth)
   card = line.cut('.').0.trim_prefix("Try ").to_int() else panic("a hint names a card")
   promise = line.cut_text("by at least ").1 else return (card, none)
@@ -26,19 +26,19 @@ const both_hints: List<Asking> = [[hard_depth, normal_depth], [normal_depth, har
 
 // The player's worst final lead, if they ask in any of these ways on each turn, and their opponent
 // tries every card. Every promise on the way has to be kept.
-fn worst_ending(adviser: Hints, history: History, player: Player, ways: [Asking]) -> Int {
+fn worst_ending(promises: Promises, history: History, player: Player, ways: [Asking]) -> Int {
   game = history.game
   if game.turn is none {
     return game.board.score(player) - game.board.score(player.opponent())
   }
 
   if game.turn != player {
-    endings = game.moves().map(card => worst_ending(adviser, history.after(card), player, ways))
+    endings = game.moves().map(card => worst_ending(promises, history.after(card), player, ways))
     return endings.sorted()[0]
   }
 
   endings = ways.map(depths => {
-    var asked = adviser
+    var asked = promises
     answers = depths.map(depth => asked.read(history, depth))
     (card, _) = answers[answers.size - 1]
     ending = worst_ending(asked, history.after(card), player, ways)
@@ -57,10 +57,10 @@ fn worst_ending(adviser: Hints, history: History, player: Player, ways: [Asking]
 fn expect_promises_kept(pegs: PegCount, seed: Int, first_depth: Size, ways: [Asking]) {
   var history = History.new(pegs, seed), rng = random.new(seed)
   while history.game.turn is some(player) {
-    var adviser = Hints.new()
-    if adviser.read(history, first_depth) is (card, some(margin)) {
-      expect worst_ending(adviser, history.after(card), player, ways) >= margin >= 1
-      expect worst_ending(adviser, history, player, ways) >= margin
+    var promises = Promises.new()
+    if promises.read(history, first_depth) is (card, some(margin)) {
+      expect worst_ending(promises, history.after(card), player, ways) >= margin >= 1
+      expect worst_ending(promises, history, player, ways) >= margin
     }
 
     card = rng.choice(history.game.moves()) else panic("whoever has the turn has a card")
@@ -87,27 +87,27 @@ test "so does any mix on 9 pegs" {
 
 test "a promised margin can be all that the opponent allows" {
   history = replay(7, 4, [3, 1, 2, 4, 4])
-  var adviser = Hints.new()
-  expect adviser.read(history, normal_depth) == (4, some(4))
-  expect worst_ending(adviser, history, :o, only_normal) == 4
+  var promises = Promises.new()
+  expect promises.read(history, normal_depth) == (4, some(4))
+  expect worst_ending(promises, history, :o, only_normal) == 4
 }
 
 // On 7 pegs with seed 6, hard promises O a win by 4 after 3 4 4, if O plays 4.
 test "a win is owed to whoever plays the hints' cards, or has no other" {
-  var adviser = Hints.new()
-  expect adviser.owed(replay(7, 6, [3, 4, 4])) == 0
-  expect adviser.read(replay(7, 6, [3, 4, 4]), hard_depth) == (4, some(4))
-  expect adviser.owed(replay(7, 6, [3, 4, 4])) == 4
-  expect adviser.owed(replay(7, 6, [3, 4, 4, 4])) == 0  // It's X's turn.
-  expect adviser.owed(replay(7, 6, [3, 4, 4, 4, 4])) == 4
+  var promises = Promises.new()
+  expect promises.owed(replay(7, 6, [3, 4, 4])) == 0
+  expect promises.read(replay(7, 6, [3, 4, 4]), hard_depth) == (4, some(4))
+  expect promises.owed(replay(7, 6, [3, 4, 4])) == 4
+  expect promises.owed(replay(7, 6, [3, 4, 4, 4])) == 0  // It's X's turn.
+  expect promises.owed(replay(7, 6, [3, 4, 4, 4, 4])) == 4
 
   // Card 2 is O's own idea until a hint names it. After X's reply, O has only one card to play.
-  expect adviser.owed(replay(7, 6, [3, 4, 4, 4, 4, 2, 2])) == 0
-  expect adviser.read(replay(7, 6, [3, 4, 4, 4, 4]), normal_depth) == (2, some(4))
-  expect adviser.owed(replay(7, 6, [3, 4, 4, 4, 4, 2, 2])) == 4
-  expect adviser.owed(replay(7, 6, [3, 4, 4, 4, 4, 2, 2, 2, 2])) == 4
+  expect promises.owed(replay(7, 6, [3, 4, 4, 4, 4, 2, 2])) == 0
+  expect promises.read(replay(7, 6, [3, 4, 4, 4, 4]), normal_depth) == (2, some(4))
+  expect promises.owed(replay(7, 6, [3, 4, 4, 4, 4, 2, 2])) == 4
+  expect promises.owed(replay(7, 6, [3, 4, 4, 4, 4, 2, 2, 2, 2])) == 4
 
   // Card 4 goes against that hint.
   strayed = replay(7, 6, [3, 4, 4, 4, 4, 4, 4])
-  expect strayed.game.turn == :o and adviser.owed(strayed) == 0
+  expect strayed.game.turn == :o and promises.owed(strayed) == 0
 }

@@ -2,7 +2,7 @@ import cli
 import io
 import system
 import ./duel { Duel }
-import ./hints { Hints }
+import ./hints { Promises }
 import ./history { History }
 import ./player { Seat }
 import ./ring { PegCount }
@@ -31,7 +31,7 @@ fn main() -> u8 {
     }
   } else {
     history = History.new(options.pegs else 9, options.seed else Random.below(10_000))
-    SavedGame { history, adviser: Hints.new(), x: :human, o: :normal }
+    SavedGame { history, promises: Promises.new(), x: :human, o: :normal }
   }
 
   (history, x, o) = (start.history, options.x else start.x, options.o else start.o)
@@ -42,7 +42,7 @@ fn main() -> u8 {
   }
 
   style = if options.ascii { picture.Style.ascii } else { picture.Style.braille }
-  var session = Duel { history, adviser: start.adviser, x, o, style }
+  var session = Duel { history, promises: start.promises, x, o, style }
   session.run()
   0
 }

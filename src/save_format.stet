@@ -1,10 +1,10 @@
 // The text of a saved game, which people edit by hand and send by mail.
-import ./hints { Hints, Margin }
+import ./hints { Promises, Margin }
 import ./history { History, RefusedCard }
 import ./player { Seat }
 import ./ring { Card, PegCount }
 
-pub data SavedGame { history: History, adviser: Hints, x: Seat, o: Seat }
+pub data SavedGame { history: History, promises: Promises, x: Seat, o: Seat }
 
 const title = "Thread Around the Pegs"
 const seat_names = "human, easy, normal or hard"
@@ -15,10 +15,11 @@ pub data BadLine { number: Int, expected: Text }
 
 fn each_after_a_space(cards: [Card]) -> Text { cards.map(card => " {card}").join("") }
 
+fn promise_lines(cards: [Card], margin: Margin) -> Text {
+  "promise {margin}\nafter{each_after_a_space(cards)}\n"
+}
+
 pub fn text_of(game: SavedGame) -> Text {
-  promises = game.adviser.promises.map(
-    (cards, margin) => "promise {margin}\nafter{each_after_a_space(cards)}\n"
-  )
   """
     {title}
     pegs {game.history.game.board.pegs}
@@ -26,7 +27,7 @@ pub fn text_of(game: SavedGame) -> Text {
     x {game.x.name}
     o {game.o.name}
     cards{each_after_a_space(game.history.cards())}
-    {promises.join("")}
+    {game.promises.margins.map((cards, margin) => promise_lines(cards, margin)).join("")}
     """
 }
 
@@ -110,18 +111,18 @@ fn to_promised_cards(pegs: PegCount, seed: Int, numbers: [Int]) -> List<Card>? {
 
 // A margin is taken on trust, since a search could take seconds, and a hint only ever says what its
 // own search has found.
-fn Reader.read_promises(edit self, pegs: PegCount, seed: Int) -> Hints {
-  var adviser = Hints.new()
+fn Reader.read_promises(edit self, pegs: PegCount, seed: Int) -> Promises {
+  var promises = Promises.new()
   while @words_after("promise") is not none {
     margin = @read_numbers("promise", "a margin above 0", to_margin)
     cards = @read_numbers("after", "cards that can be played", numbers => {
       to_promised_cards(pegs, seed, numbers)
     })
 
-    adviser.remember(cards, margin)
+    promises.remember(cards, margin)
   }
 
-  adviser
+  promises
 }
 
 fn Reader.read_blank_end(edit self) {
@@ -141,9 +142,9 @@ pub fn parse(text: Str) -> SavedGame {
   x = reader.read_word("x", seat_names, word => Seat.from_name(word))
   o = reader.read_word("o", seat_names, word => Seat.from_name(word))
   cards = reader.read_numbers("cards", "the number of each", numbers => some(copy numbers))
-  adviser = reader.read_promises(pegs, seed)
+  promises = reader.read_promises(pegs, seed)
   reader.read_blank_end()
 
   // The cards are played last, so that a bad line is reported before a card that's refused.
-  SavedGame { history: history.replay(pegs, seed, cards), adviser, x, o }
+  SavedGame { history: history.replay(pegs, seed, cards), promises, x, o }
 }

@@ -4,17 +4,17 @@ import ./helpers { played_file }
 // A game that has been played at random for a while, with made-up promises, some for cards that
 // were taken back.
 pub fn drawn(pegs: PegCount, seed: Int, x: Seat = :human, o: Seat = :normal) -> SavedGame {
-  var history = History.new(pegs, seed), adviser = Hints.new(), rng = random.new(seed)
+  var history = History.new(pegs, seed), promises = Promises.new(), rng = random.new(seed)
   for _ in 0..rng.below(70) {
     card = rng.choice(history.game.moves()) else break
     history.play(card)
     if rng.below(10) == 0 {
-      adviser.remember(history.cards(), 1 + rng.below(200))
+      promises.remember(history.cards(), 1 + rng.below(200))
       if rng.below(2) == 0 { history.take_back(history.plays.size) }
     }
   }
 
-  SavedGame { history, adviser, x, o }
+  SavedGame { history, promises, x, o }
 }
 
 type MailWidth = Int where 30 <= it <= 80

@@ -1,6 +1,6 @@
 import system { FakeDisk }
 import ./helpers { played_file }
-import ./hints { Hints }
+import ./hints { Promises }
 import ./history { History }
 import ./save_format { drawn, text_of }
 import ./ring { PegCount }
@@ -9,7 +9,7 @@ import ./player { Seat }
 with Fs, Disk, FileInfo, FileControl = FakeDisk.new()
 
 fn dealt(seed: Int) -> SavedGame {
-  SavedGame { history: History.new(9, seed), adviser: Hints.new(), x: :human, o: :easy }
+  SavedGame { history: History.new(9, seed), promises: Promises.new(), x: :human, o: :easy }
 }
 
 test "a full disk, or a file that's denied, leaves the old game whole" {
