@@ -3,10 +3,10 @@ import io
 import ./command
 import ./computer
 import ./game { Game }
-import ./hints { Promises, hard_depth, normal_depth }
+import ./hints { Promises }
 import ./history { History, Play, cards_of }
 import ./picture { Style }
-import ./player { Player, Seat }
+import ./player { Player, Seat, hard_depth, normal_depth }
 import ./report
 import ./ring { Card }
 import ./save_format { SavedGame }
@@ -158,6 +158,13 @@ fn Duel.undo_latest(edit self) {
   }
 }
 
+fn Duel.hint(edit self, depth: Size) {
+  match @history.game.turn {
+    some(player) => Console.print(report.hint(player, hints.ask(edit @promises, @history, depth)))
+    none => Console.print("There's nothing left to play.")
+  }
+}
+
 fn Duel.review(self) {
   var has_found = false
   for at, play in @history.plays {
@@ -200,8 +207,8 @@ pub fn Duel.run(edit self) {
       some(:review) => @review()
       some(:save(some(name))) => @save(name)
       some(:save(none)) => Console.print("Type save and a file's name.")
-      some(:hint) => Console.print(@promises.ask(@history, normal_depth))
-      some(:hint_hard) => Console.print(@promises.ask(@history, hard_depth))
+      some(:hint) => @hint(normal_depth)
+      some(:hint_hard) => @hint(hard_depth)
       some(:help) => Console.print(command.help)
       some(:quit) => break
       none => Console.print("That isn't a card's number or a command. Type help to see them.")

@@ -1,13 +1,9 @@
 // The computer's advice to a person.
-import ./computer { Choice, Outlook, can_force_win }
+import ./computer { Choice, can_force_win }
 import ./game { Game }
 import ./history { History }
-import ./player { Player, Seat }
-import ./report
+import ./player { Player, hard_depth }
 import ./ring { Card }
-
-pub const normal_depth = Seat.normal.depth else panic("normal is one of the computer's levels")
-pub const hard_depth = Seat.hard.depth else panic("hard is one of the computer's levels")
 
 pub type Margin = Int where it >= 1
 
@@ -42,7 +38,7 @@ fn Promises.owed(self, history: History) -> Int {
   margin
 }
 
-data Advice {
+pub data Advice {
   choice: Choice,
   depth: Size,   // the look that found it
   promise: Int,  // the margin that's owed to whoever plays it, if that's above 0
@@ -108,22 +104,14 @@ pub proof fn advice_only_claims_a_sure_win(game: Game, player: Player, depth: Si
   }
 }
 
-pub fn Promises.ask(edit self, history: History, depth: Size) -> Text {
-  player = history.game.turn else return "There's nothing left to play."
-  advice = advise(history.game, depth, @owed(history))
-  card = advice.choice.card
-  if advice.promise > 0 { @remember(history.cards() + [card], advice.promise) }
-  "Try {card}. {forecast(player, advice.choice.outlook, advice.depth)}"
-}
+// Advises the player whose turn it is, and remembers any win that's then owed to them.
+pub fn ask(edit promises: Promises, history: History, depth: Size) -> Advice {
+  require history.game.turn is not none
 
-fn forecast(player: Player, outlook: Outlook, depth: Size) -> Text {
-  if outlook.margin > 0 {
-    return "It wins for {player.label} against any reply, by at least {outlook.margin}."
+  advice = advise(history.game, depth, promises.owed(history))
+  if advice.promise > 0 {
+    promises.remember(history.cards() + [advice.choice.card], advice.promise)
   }
 
-  if outlook.margin < 0 {
-    return "Against the best replies, {player.label} loses whichever card is played."
-  }
-
-  "Looking up to {depth} stretches on, it leaves {player.label} {report.rank(outlook)}."
+  advice
 }

@@ -1,10 +1,13 @@
 import random
 import ./history { replay }
+import ./player { normal_depth }
+import ./report
 import ./ring { PegCount }
 
 // The card that a hint names, and the margin that it promises, if any, read back from its words.
-fn Promises.read(edit self, history: History, depth: Size) -> (Card, Int?) {
-  line = @ask(history, depth)
+fn Promises.read_hint(edit self, history: History, depth: Size) -> (Card, Int?) {
+  player = history.game.turn else panic("a hint is asked for before the star is finished")
+  line = report.hint(player, ask(edit self, history, depth))
   card = line.cut('.').0.trim_prefix("Try ").to_int() else panic("a hint names a card")
   promise = line.cut_text("by at least ").1 else return (card, none)
   (card, promise.trim_suffix(".").to_int() else panic("a margin is a number"))
@@ -39,7 +42,7 @@ fn worst_ending(promises: Promises, history: History, player: Player, ways: [Ask
 
   endings = ways.map(depths => {
     var asked = promises
-    answers = depths.map(depth => asked.read(history, depth))
+    answers = depths.map(depth => asked.read_hint(history, depth))
     (card, _) = answers[answers.size - 1]
     ending = worst_ending(asked, history.after(card), player, ways)
     for (_, promise) in answers {
@@ -58,7 +61,7 @@ fn expect_promises_kept(pegs: PegCount, seed: Int, first_depth: Size, ways: [Ask
   var history = History.new(pegs, seed), rng = random.new(seed)
   while history.game.turn is some(player) {
     var promises = Promises.new()
-    if promises.read(history, first_depth) is (card, some(margin)) {
+    if promises.read_hint(history, first_depth) is (card, some(margin)) {
       expect worst_ending(promises, history.after(card), player, ways) >= margin >= 1
       expect worst_ending(promises, history, player, ways) >= margin
     }
@@ -88,7 +91,7 @@ test "so does any mix on 9 pegs" {
 test "a promised margin can be all that the opponent allows" {
   history = replay(7, 4, [3, 1, 2, 4, 4])
   var promises = Promises.new()
-  expect promises.read(history, normal_depth) == (4, some(4))
+  expect promises.read_hint(history, normal_depth) == (4, some(4))
   expect worst_ending(promises, history, :o, only_normal) == 4
 }
 
@@ -96,14 +99,14 @@ test "a promised margin can be all that the opponent allows" {
 test "a win is owed to whoever plays the hints' cards, or has no other" {
   var promises = Promises.new()
   expect promises.owed(replay(7, 6, [3, 4, 4])) == 0
-  expect promises.read(replay(7, 6, [3, 4, 4]), hard_depth) == (4, some(4))
+  expect promises.read_hint(replay(7, 6, [3, 4, 4]), hard_depth) == (4, some(4))
   expect promises.owed(replay(7, 6, [3, 4, 4])) == 4
   expect promises.owed(replay(7, 6, [3, 4, 4, 4])) == 0  // It's X's turn.
   expect promises.owed(replay(7, 6, [3, 4, 4, 4, 4])) == 4
 
   // Card 2 is O's own idea until a hint names it. After X's reply, O has only one card to play.
   expect promises.owed(replay(7, 6, [3, 4, 4, 4, 4, 2, 2])) == 0
-  expect promises.read(replay(7, 6, [3, 4, 4, 4, 4]), normal_depth) == (2, some(4))
+  expect promises.read_hint(replay(7, 6, [3, 4, 4, 4, 4]), normal_depth) == (2, some(4))
   expect promises.owed(replay(7, 6, [3, 4, 4, 4, 4, 2, 2])) == 4
   expect promises.owed(replay(7, 6, [3, 4, 4, 4, 4, 2, 2, 2, 2])) == 4
 

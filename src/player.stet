@@ -19,3 +19,6 @@ pub table Seat | depth: Size? {
   normal       | 6
   hard         | 12
 }
+
+pub const normal_depth = Seat.normal.depth else panic("normal is one of the computer's levels")
+pub const hard_depth = Seat.hard.depth else panic("hard is one of the computer's levels")

@@ -2,6 +2,7 @@
 import ./board { Board }
 import ./computer { Mistake, Outlook }
 import ./game { Game, Refusal, stretch_for }
+import ./hints { Advice }
 import ./history { Play }
 import ./player { Player }
 import ./region { Corner, Region }
@@ -63,6 +64,22 @@ pub fn rank(outlook: Outlook) -> Text {
     -1 => "{-outlook.lead} behind"
     else => "level"
   }
+}
+
+fn forecast(player: Player, outlook: Outlook, depth: Size) -> Text {
+  if outlook.margin > 0 {
+    return "It wins for {player.label} against any reply, by at least {outlook.margin}."
+  }
+
+  if outlook.margin < 0 {
+    return "Against the best replies, {player.label} loses whichever card is played."
+  }
+
+  "Looking up to {depth} stretches on, it leaves {player.label} {rank(outlook)}."
+}
+
+pub fn hint(player: Player, advice: Advice) -> Text {
+  "Try {advice.choice.card}. {forecast(player, advice.choice.outlook, advice.depth)}"
 }
 
 pub fn mistake(stretch: Int, player: Player, found: Mistake) -> Text {
