@@ -5,7 +5,12 @@ import ./history { History }
 import ./player { Player, hard_depth }
 import ./ring { Card }
 
+// How much a win is by. Wherever no win is owed or promised, the margin is none.
 pub type Margin = Int where it >= 1
+
+fn wider(first: Margin?, second: Margin?) -> Margin? {
+  if first is some(a) and second is some(b) { max(a, b) } else { first else second }
+}
 
 // Hard can promise a win that's too far off for normal to see, so later hints have to be told of
 // it. Each key is a game's cards, ending with one that a hint named, and its value is the margin
@@ -19,44 +24,44 @@ pub fn Promises.remember(edit self, cards: [Card], margin: Margin) {
   widest = max(widest, margin)
 }
 
-// The margin that the player to move was promised and has followed the hints for since, or else 0.
-fn Promises.owed(self, history: History) -> Int {
-  var margin = 0, cards = List<Card>()
+// The margin that the player to move was promised, and has followed the hints for since.
+fn Promises.owed(self, history: History) -> Margin? {
+  var owed: Margin? = none, cards = List<Card>()
   for play in history.plays {
     cards.push(play.card)
-    if play.player == history.game.turn {
-      had_a_choice = play.before.moves().size > 1
-      margin = max(@margins.get(cards) else 0, if had_a_choice { 0 } else { margin })
-    }
+    if play.player != history.game.turn { continue }
+
+    // A card that the player chose is only owed what a hint promised for it. One that was forced on
+    // them gives nothing up.
+    was_forced = play.before.moves().size == 1
+    promised = @margins.get(cards)
+    owed = if was_forced { wider(owed, promised) } else { promised }
   }
 
   // A win is owed from the moment that it's promised, before its card is played.
-  for card in history.game.moves() {
-    margin = max(margin, @margins.get(cards[..] + [card]) else 0)
-  }
-
-  margin
+  for card in history.game.moves() { owed = wider(owed, @margins.get(cards[..] + [card])) }
+  owed
 }
 
 pub data Advice {
   choice: Choice,
-  depth: Size,   // the look that found it
-  promise: Int,  // the margin that's owed to whoever plays it, if that's above 0
+  depth: Size,       // the look that found it
+  promise: Margin?,  // what's owed to whoever plays it
 }
 
 // The choice at the depth that was asked for, or hard's if that would give up the win that's owed.
-fn advise(game: Game, depth: Size, owed: Int) -> Advice {
+fn advise(game: Game, depth: Size, owed: Margin?) -> Advice {
   require game.turn is not none, 1 <= depth <= hard_depth
   claim result.choice == computer.choose(game, result.depth)
   claim result.promise
-    == if result.depth == hard_depth { result.choice.outlook.margin } else { owed }
+    == if result.depth == hard_depth { Margin.of(result.choice.outlook.margin) } else { owed }
 
   // It's the level that was asked for, unless that level's card can't force the win that's owed.
-  claim if owed <= 0 or depth == hard_depth { result.depth == depth }
-  claim if game.turn is some(player) and owed >= 1 {
+  claim if owed is none or depth == hard_depth { result.depth == depth }
+  claim if game.turn is some(player) and owed is some(margin) {
     if game.after(computer.choose(game, depth).card) returns next {
       result.depth
-        == if can_force_win(next, player, hard_depth - 1, owed) { depth } else { hard_depth }
+        == if can_force_win(next, player, hard_depth - 1, margin) { depth } else { hard_depth }
     }
   }
 
@@ -67,25 +72,33 @@ fn advise(game: Game, depth: Size, owed: Int) -> Advice {
 
   if depth < hard_depth {
     choice = computer.choose(game, depth)
-    if owed <= 0
-        or choice.outlook.margin >= owed
-        or computer.forces_win(game, choice.card, hard_depth, owed) {
-      return Advice { choice, depth, promise: owed }
+    margin = owed else return Advice { choice, depth, promise: none }
+    if choice.outlook.margin >= margin
+        or computer.forces_win(game, choice.card, hard_depth, margin) {
+      return Advice { choice, depth, promise: margin }
     }
   }
 
   choice = computer.choose(game, hard_depth)
-  Advice { choice, depth: hard_depth, promise: choice.outlook.margin }
+  Advice { choice, depth: hard_depth, promise: Margin.of(choice.outlook.margin) }
 }
 
 // At either level, a sure win that's owed is still owed after the card, and still sure. That's so
 // even if an edited file says that more is owed than can be won.
-pub proof fn advice_keeps_a_win(game: Game, player: Player, depth: Size, margin: Int, owed: Int) {
-  require game.turn == player, 1 <= depth <= hard_depth, 1 <= margin <= owed
+pub proof fn advice_keeps_a_win(
+  game: Game,
+  player: Player,
+  depth: Size,
+  margin: Margin,
+  owed: Margin,
+) {
+  require game.turn == player, 1 <= depth <= hard_depth, margin <= owed
   require can_force_win(game, player, hard_depth, margin)
   claim if advise(game, depth, owed) returns advice {
     if game.after(advice.choice.card) returns next {
-      advice.promise >= margin and can_force_win(next, player, hard_depth, advice.promise)
+      advice.promise is some(promised)
+        and promised >= margin
+        and can_force_win(next, player, hard_depth, promised)
     }
   }
 
@@ -93,7 +106,7 @@ pub proof fn advice_keeps_a_win(game: Game, player: Player, depth: Size, margin:
 }
 
 // Whatever a file says is owed, a win that a hint finds is sure.
-pub proof fn advice_only_claims_a_sure_win(game: Game, player: Player, depth: Size, owed: Int) {
+pub proof fn advice_only_claims_a_sure_win(game: Game, player: Player, depth: Size, owed: Margin?) {
   require game.turn == player, 1 <= depth <= hard_depth
   claim if advise(game, depth, owed) returns advice {
     if game.after(advice.choice.card) returns next {
@@ -109,8 +122,8 @@ pub fn ask(edit promises: Promises, history: History, depth: Size) -> Advice {
   require history.game.turn is not none
 
   advice = advise(history.game, depth, promises.owed(history))
-  if advice.promise > 0 {
-    promises.remember(history.cards() + [advice.choice.card], advice.promise)
+  if advice.promise is some(margin) {
+    promises.remember(history.cards() + [advice.choice.card], margin)
   }
 
   advice

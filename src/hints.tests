@@ -98,19 +98,27 @@ test "a promised margin can be all that the opponent allows" {
 // On 7 pegs with seed 6, hard promises O a win by 4 after 3 4 4, if O plays 4.
 test "a win is owed to whoever plays the hints' cards, or has no other" {
   var promises = Promises.new()
-  expect promises.owed(replay(7, 6, [3, 4, 4])) == 0
+  expect promises.owed(replay(7, 6, [3, 4, 4])) is none
   expect promises.read_hint(replay(7, 6, [3, 4, 4]), hard_depth) == (4, some(4))
   expect promises.owed(replay(7, 6, [3, 4, 4])) == 4
-  expect promises.owed(replay(7, 6, [3, 4, 4, 4])) == 0  // It's X's turn.
+  expect promises.owed(replay(7, 6, [3, 4, 4, 4])) is none  // It's X's turn.
   expect promises.owed(replay(7, 6, [3, 4, 4, 4, 4])) == 4
 
   // Card 2 is O's own idea until a hint names it. After X's reply, O has only one card to play.
-  expect promises.owed(replay(7, 6, [3, 4, 4, 4, 4, 2, 2])) == 0
+  expect promises.owed(replay(7, 6, [3, 4, 4, 4, 4, 2, 2])) is none
   expect promises.read_hint(replay(7, 6, [3, 4, 4, 4, 4]), normal_depth) == (2, some(4))
   expect promises.owed(replay(7, 6, [3, 4, 4, 4, 4, 2, 2])) == 4
   expect promises.owed(replay(7, 6, [3, 4, 4, 4, 4, 2, 2, 2, 2])) == 4
 
   // Card 4 goes against that hint.
   strayed = replay(7, 6, [3, 4, 4, 4, 4, 4, 4])
-  expect strayed.game.turn == :o and promises.owed(strayed) == 0
+  expect strayed.game.turn == :o and promises.owed(strayed) is none
+}
+
+test wider {
+  none, none => none
+  2, none    => 2
+  none, 3    => 3
+  2, 3       => 3
+  3, 2       => 3
 }
