@@ -8,11 +8,16 @@ import ./history { History, Play, cards_of }
 import ./picture { Style }
 import ./player { Player, Seat, hard_depth, normal_depth }
 import ./report
-import ./ring { Card }
-import ./save_format { SavedGame }
+import ./ring { Card, PegCount }
 import ./saved
 
-pub data Duel { history: History, promises: Promises, x: Seat, o: Seat, style: Style }
+// A saved game holds all of this, so a new field needs a place in save_format.stet.
+pub data Duel { history: History, promises: Promises, x: Seat, o: Seat }
+
+// A fresh deal, with the default seats.
+pub fn Duel.new(pegs: PegCount, seed: Int) -> Duel {
+  Duel { history: History.new(pegs, seed), promises: Promises.new(), x: :human, o: :normal }
+}
 
 fn Duel.seat(self, player: Player) -> Seat {
   match player {
@@ -62,9 +67,9 @@ fn Duel.play_computers(edit self) {
   }
 }
 
-fn Duel.show(self) {
+fn Duel.show(self, style: Style) {
   Console.print("")
-  print_lines(picture.draw(@history.game.board, @style))
+  print_lines(picture.draw(@history.game.board, style))
   Console.print("")
   if @history.game.turn is some(player) {
     Console.print("Score: {report.scoreboard(@history.game.board)}. {report.hands(@history.game)}")
@@ -79,7 +84,7 @@ fn Duel.prompt(self) -> Text {
   "{player.label}, which card? (or regions, hint, help, quit)"
 }
 
-fn Duel.try_card(edit self, card: Int) {
+fn Duel.try_card(edit self, card: Int, style: Style) {
   // A card that's refused costs nothing, not even the turn.
   claim if (old @history.game).refusal(card) is not none { identical(@history, old @history) }
 
@@ -102,7 +107,7 @@ fn Duel.try_card(edit self, card: Int) {
 
   @play(@history.game.turn else panic("a finished game refuses every card"), card)
   @play_computers()
-  @show()
+  @show(style)
 }
 
 // Whether this stretch has been played, by a seat that's now a person's.
@@ -119,7 +124,7 @@ spec fn Duel.is_taken_back(self, earlier: Duel, stretch: Int) -> Bool {
     and identical(@history.plays, earlier.history.plays[..stretch - 1])
 }
 
-fn Duel.undo_from(edit self, stretch: Int) {
+fn Duel.undo_from(edit self, stretch: Int, style: Style) {
   claim if (old self).may_take_back(stretch) {
     @is_taken_back(old self, stretch)
   } else {
@@ -139,10 +144,10 @@ fn Duel.undo_from(edit self, stretch: Int) {
 
   @history.take_back(stretch)
   Console.print("Took back {report.stretches(count - @history.plays.size)}.")
-  @show()
+  @show(style)
 }
 
-fn Duel.undo_latest(edit self) {
+fn Duel.undo_latest(edit self, style: Style) {
   spec count = old @history.plays.size
   claim if every stretch in 1..=count { not (old self).may_take_back(stretch) } {
     identical(self, old self)
@@ -153,7 +158,7 @@ fn Duel.undo_latest(edit self) {
   }
 
   match @history.plays.find_last_where(play => @is_persons(play)) {
-    some(at) => @undo_from(at + 1)
+    some(at) => @undo_from(at + 1, style)
     none => Console.print("There's nothing to take back.")
   }
 }
@@ -180,7 +185,7 @@ fn Duel.review(self) {
 }
 
 fn Duel.save(self, name: Str) {
-  saved.write(SavedGame { history: @history, promises: @promises, x: @x, o: @o }, name) catch _ {
+  saved.write(self, name) catch _ {
     Console.print("Can't save to {name}.")
     return
   }
@@ -189,21 +194,21 @@ fn Duel.save(self, name: Str) {
 }
 
 // Goes on until the player quits or the input ends, so that a finished star can still be explored.
-pub fn Duel.run(edit self) {
+pub fn Duel.run(edit self, style: Style) {
   @play_computers()
-  @show()
+  @show(style)
 
   var input = io.stdin()
   loop {
     Console.print(@prompt())
     line = input.read_line() else break
     match command.parse(line) {
-      some(:play(card)) => @try_card(card)
-      some(:picture) => @show()
+      some(:play(card)) => @try_card(card, style)
+      some(:picture) => @show(style)
       some(:regions) => print_lines(report.regions(@history.game.board))
       some(:moves) => print_lines(report.moves(@history.plays))
-      some(:undo(some(stretch))) => @undo_from(stretch)
-      some(:undo(none)) => @undo_latest()
+      some(:undo(some(stretch))) => @undo_from(stretch, style)
+      some(:undo(none)) => @undo_latest(style)
       some(:review) => @review()
       some(:save(some(name))) => @save(name)
       some(:save(none)) => Console.print("Type save and a file's name.")

@@ -2,13 +2,9 @@ import cli
 import io
 import system
 import ./duel { Duel }
-import ./hints { Promises }
-import ./history { History }
 import ./player { Seat }
 import ./ring { PegCount }
-import ./picture
 import ./report
-import ./save_format { SavedGame }
 import ./saved
 
 // Thread Around the Pegs: a string art duel. Type help in the game for the rules.
@@ -25,24 +21,24 @@ Options is cli.Cli { x as "-x", o as "-o", load as "--load NAME" }
 
 fn main() -> u8 {
   options = cli.read<Options>("pegs") catch e { return cli.report(e) }
-  start = if options.load is some(file) {
+  var duel = if options.load is some(file) {
     saved.load(file.path()) catch e {
       return io.report(1, system.unquoted_line("pegs: can't load {file.text()}: {e.why}"))
     }
   } else {
-    history = History.new(options.pegs else 9, options.seed else Random.below(10_000))
-    SavedGame { history, promises: Promises.new(), x: :human, o: :normal }
+    Duel.new(options.pegs else 9, options.seed else Random.below(10_000))
   }
 
-  (history, x, o) = (start.history, options.x else start.x, options.o else start.o)
+  duel.x = options.x else duel.x
+  duel.o = options.o else duel.o
+
+  history = duel.history
   Console.print("Thread Around the Pegs: {history.game.board.pegs} pegs, seed {history.seed}.")
-  Console.print("X is {x.name}, and O is {o.name}. Type help for the rules.")
+  Console.print("X is {duel.x.name}, and O is {duel.o.name}. Type help for the rules.")
   if options.load is not none {
     Console.print("Resumed after {report.stretches(history.plays.size)}.")
   }
 
-  style = if options.ascii { picture.Style.ascii } else { picture.Style.braille }
-  var session = Duel { history, promises: start.promises, x, o, style }
-  session.run()
+  duel.run(if options.ascii { :ascii } else { :braille })
   0
 }

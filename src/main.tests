@@ -2,6 +2,7 @@
 // topic.
 import server/scenarios { CommandResult, run_command }
 import ./game
+import ./picture
 
 pub fn with_game(scene: fn()) { scenarios.run(main, autostart: false, scene) }
 

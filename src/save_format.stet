@@ -1,10 +1,9 @@
 // The text of a saved game, which people edit by hand and send by mail.
+import ./duel { Duel }
 import ./hints { Promises, Margin }
 import ./history { History, RefusedCard }
 import ./player { Seat }
 import ./ring { Card, PegCount }
-
-pub data SavedGame { history: History, promises: Promises, x: Seat, o: Seat }
 
 const title = "Thread Around the Pegs"
 const seat_names = "human, easy, normal or hard"
@@ -19,15 +18,15 @@ fn promise_lines(cards: [Card], margin: Margin) -> Text {
   "promise {margin}\nafter{each_after_a_space(cards)}\n"
 }
 
-pub fn text_of(game: SavedGame) -> Text {
+pub fn text_of(duel: Duel) -> Text {
   """
     {title}
-    pegs {game.history.game.board.pegs}
-    seed {game.history.seed}
-    x {game.x.name}
-    o {game.o.name}
-    cards{each_after_a_space(game.history.cards())}
-    {game.promises.margins.map((cards, margin) => promise_lines(cards, margin)).join("")}
+    pegs {duel.history.game.board.pegs}
+    seed {duel.history.seed}
+    x {duel.x.name}
+    o {duel.o.name}
+    cards{each_after_a_space(duel.history.cards())}
+    {duel.promises.margins.map((cards, margin) => promise_lines(cards, margin)).join("")}
     """
 }
 
@@ -134,7 +133,7 @@ fn Reader.read_blank_end(edit self) {
   }
 }
 
-pub fn parse(text: Str) -> SavedGame {
+pub fn parse(text: Str) -> Duel {
   var reader = Reader.new(text.trim_prefix(byte_order_mark))
   reader.read_title()
   pegs = reader.read_word("pegs", "7, 9, 11 or 13", word => PegCount.of(try word.to_int()))
@@ -146,5 +145,5 @@ pub fn parse(text: Str) -> SavedGame {
   reader.read_blank_end()
 
   // The cards are played last, so that a bad line is reported before a card that's refused.
-  SavedGame { history: history.replay(pegs, seed, cards), promises, x, o }
+  Duel { history: history.replay(pegs, seed, cards), promises, x, o }
 }

@@ -3,7 +3,7 @@ import ./helpers { played_file }
 
 // A game that has been played at random for a while, with made-up promises, some for cards that
 // were taken back.
-pub fn drawn(pegs: PegCount, seed: Int, x: Seat = :human, o: Seat = :normal) -> SavedGame {
+pub fn drawn(pegs: PegCount, seed: Int, x: Seat = :human, o: Seat = :normal) -> Duel {
   var history = History.new(pegs, seed), promises = Promises.new(), rng = random.new(seed)
   for _ in 0..rng.below(70) {
     card = rng.choice(history.game.moves()) else break
@@ -14,7 +14,7 @@ pub fn drawn(pegs: PegCount, seed: Int, x: Seat = :human, o: Seat = :normal) -> 
     }
   }
 
-  SavedGame { history, promises, x, o }
+  Duel { history, promises, x, o }
 }
 
 type MailWidth = Int where 30 <= it <= 80

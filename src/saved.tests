@@ -1,16 +1,12 @@
 import system { FakeDisk }
 import ./helpers { played_file }
-import ./hints { Promises }
-import ./history { History }
 import ./save_format { drawn, text_of }
 import ./ring { PegCount }
 import ./player { Seat }
 
 with Fs, Disk, FileInfo, FileControl = FakeDisk.new()
 
-fn dealt(seed: Int) -> SavedGame {
-  SavedGame { history: History.new(9, seed), promises: Promises.new(), x: :human, o: :easy }
-}
+fn dealt(seed: Int) -> Duel { Duel { ..Duel.new(9, seed), o: :easy } }
 
 test "a full disk, or a file that's denied, leaves the old game whole" {
   write(dealt(1), "game")
