@@ -2,15 +2,18 @@ import ./game { Game }
 import ./player { Player }
 import ./ring { Card, PegCount }
 
+// Gives the card back, or panics if the rules refuse it. A card can only be played once it's known
+// to be allowed.
+pub fn allowed(position: Game, card: Card) -> Card {
+  if position.refusal(card) is not none { panic("the test played a card that it can't") }
+  card
+}
+
 // A game in which X starts with these cards and O with the rest, after some have been played.
 pub fn played(pegs: PegCount, x_cards: [Card], cards: [Card] = []) -> Game {
   holders = List.filled_by(pegs - 3, at => if x_cards.has(at + 1) { Player.x } else { Player.o })
   var position = Game.new(pegs, holders)
-  for card in cards {
-    if position.refusal(card) is not none { panic("the test played a card that it can't") }
-    position = position.after(card)
-  }
-
+  for card in cards { position = position.after(allowed(position, card)) }
   position
 }
 

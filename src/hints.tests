@@ -1,4 +1,5 @@
 import random
+import ./helpers { allowed }
 import ./history { replay }
 import ./player { normal_depth }
 import ./report
@@ -14,9 +15,8 @@ fn Promises.read_hint(edit self, history: History, depth: Size) -> (Card, Int?) 
 }
 
 fn History.after(self, card: Card) -> History {
-  if @game.refusal(card) is not none { panic("the test played a card that it can't") }
   var next = self
-  next.play(card)
+  next.play(allowed(@game, card))
   next
 }
 

@@ -2,7 +2,7 @@
 import random
 import server/scenarios { read_file, write_file }
 import ../computer
-import ../helpers { saved_text }
+import ../helpers { allowed, saved_text }
 import ../history { History }
 import ../main { answers, hints_for, transcript, with_game }
 
@@ -155,8 +155,7 @@ fn drawn_lines(seed: Int) -> List<Text> {
       rng.choice(record.game.moves()) else panic("whoever has the turn has a card")
     }
 
-    if record.game.refusal(card) is not none { panic("the test played a card that it can't") }
-    record.play(card)
+    record.play(allowed(record.game, card))
     lines.push("{card}")
   }
 
