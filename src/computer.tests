@@ -1,5 +1,4 @@
-import random
-import ./helpers { played, wandered }
+import ./helpers { played, random_game, wandered }
 import ./ring { PegCount }
 
 fn leading(lead: Int) -> Outlook { Outlook { margin: 0, lead } }
@@ -83,46 +82,43 @@ test "it agrees with a search that prunes nothing" (
   expect choose(game, depth) == plain_choice(game, player, depth)
 }
 
+// The position and the player at each turn of a random game. It's on 7 pegs, where the plain search
+// can look to the end.
+fn random_turns(seed: Int) -> List<(Game, Player)> {
+  random_game(7, seed).plays.map(play => (play.before, play.player))
+}
+
 // Pruning has most room to go wrong in a deep search, and late in a game, when players pass.
 test "it agrees with that search on every turn of a game, looking to the end" (seed: Int) {
-  var game = wandered(7, seed, []), rng = random.new(seed)
-  while game.turn is some(player) {
+  for (game, player) in random_turns(seed) {
     expect choose(game, 14) == plain_choice(game, player, 14)
-    game = game.after(rng.choice(game.moves()) else panic("whoever has the turn has a card"))
   }
 }
 
 // A shorter look has finished and unfinished stars to compare, which a look to the end never does.
 test "it agrees with that search on every turn of a game, looking part of the way" (seed: Int) {
-  var game = wandered(7, seed, []), rng = random.new(seed)
-  while game.turn is some(player) {
+  for (game, player) in random_turns(seed) {
     for depth in 1..=6 {
       expect choose(game, depth) == plain_choice(game, player, depth)
     }
-
-    game = game.after(rng.choice(game.moves()) else panic("whoever has the turn has a card"))
   }
 }
 
 test "a card forces a win by just the margins that the plain search allows" (seed: Int) {
-  var game = wandered(7, seed, []), rng = random.new(seed)
   depth = each(1, 4, 12)
-  while game.turn is some(player) {
+  for (game, player) in random_turns(seed) {
     for card in game.moves() {
       (tier, number) = minimax(game.after(card), player, depth - 1)
       for margin in [1, max(number, 1), max(number + 1, 1)] {
         expect forces_win(game, card, depth, margin) == (tier == 3 and number >= margin)
       }
     }
-
-    game = game.after(rng.choice(game.moves()) else panic("whoever has the turn has a card"))
   }
 }
 
 test "a mistake is any card that ranks below the best, with the exact rank of both" (seed: Int) {
-  var game = wandered(7, seed, []), rng = random.new(seed)
   depth = each(1, 4, 12)
-  while game.turn is some(player) {
+  for (game, player) in random_turns(seed) {
     better = plain_choice(game, player, depth)
     for card in game.moves() {
       (tier, number) = minimax(game.after(card), player, depth - 1)
@@ -130,7 +126,5 @@ test "a mistake is any card that ranks below the best, with the exact rank of bo
       expect find_mistake(game, card, depth)
         == if played.outlook == better.outlook { none } else { some(Mistake { played, better }) }
     }
-
-    game = game.after(rng.choice(game.moves()) else panic("whoever has the turn has a card"))
   }
 }

@@ -1,4 +1,4 @@
-import ./helpers { played }
+import ./helpers { played, random_game }
 
 test "a played card passes to the opponent, who may play it straight back" {
   game = played(9, [1, 2, 3], [2])
@@ -56,8 +56,7 @@ test "a seed that someone wrote down still gives the same deal" {
 }
 
 test "every game ends, with the thread back at the first peg" (pegs: PegCount, seed: Int) {
-  var game = deal(pegs, seed), rng = random.new(seed)
-  while rng.choice(game.moves()) is some(card) { game = game.after(card) }
+  game = random_game(pegs, seed).game
   expect game.board.tip == 0
   expect game.board.stretches.size <= pegs * (pegs - 3) / 2
   expect game.refusal(1) == :finished

@@ -1,4 +1,6 @@
+import random
 import ./game { Game }
+import ./history { History }
 import ./player { Player }
 import ./ring { Card, PegCount }
 
@@ -27,6 +29,14 @@ pub fn wandered(pegs: PegCount, seed: Int, choices: [u8]) -> Game {
   }
 
   position
+}
+
+// A whole game, in which each card is picked at random from those that can be played.
+pub fn random_game(pegs: PegCount, seed: Int) -> History {
+  var history = History.new(pegs, seed), rng = random.new(seed)
+  while rng.choice(history.game.moves()) is some(card) { history.play(card) }
+  expect history.game.turn is none
+  history
 }
 
 // The text of a saved game with no promises, written without the program's own code.

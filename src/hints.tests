@@ -1,5 +1,4 @@
-import random
-import ./helpers { allowed }
+import ./helpers { allowed, random_game }
 import ./history { replay }
 import ./player { normal_depth }
 import ./report
@@ -58,16 +57,15 @@ fn worst_ending(promises: Promises, history: History, player: Player, ways: [Ask
 // Asks for a hint on each turn of a random game, and follows up each win that's promised, both by
 // playing its card and by asking again first.
 fn expect_promises_kept(pegs: PegCount, seed: Int, first_depth: Size, ways: [Asking]) {
-  var history = History.new(pegs, seed), rng = random.new(seed)
-  while history.game.turn is some(player) {
+  var history = History.new(pegs, seed)
+  for play in random_game(pegs, seed).plays {
     var promises = Promises.new()
     if promises.read_hint(history, first_depth) is (card, some(margin)) {
-      expect worst_ending(promises, history.after(card), player, ways) >= margin >= 1
-      expect worst_ending(promises, history, player, ways) >= margin
+      expect worst_ending(promises, history.after(card), play.player, ways) >= margin >= 1
+      expect worst_ending(promises, history, play.player, ways) >= margin
     }
 
-    card = rng.choice(history.game.moves()) else panic("whoever has the turn has a card")
-    history = history.after(card)
+    history = history.after(play.card)
   }
 }
 
