@@ -1,3 +1,4 @@
+import ./game { deal }
 import ./helpers { played, random_game, wandered }
 import ./ring { PegCount }
 
@@ -21,7 +22,7 @@ test "two stretches ahead, it sees that its triangle would be cut away" {
 }
 
 test "a search to the end foretells the final scoreboard" (seed: Int) {
-  var game = wandered(7, seed, [])
+  var game = deal(7, seed)
   promised = choose(game, 14).outlook.lead
   while game.turn is not none { game = game.after(choose(game, 14).card) }
   expect game.board.score(:x) - game.board.score(:o) == promised

@@ -31,6 +31,13 @@ pub fn wandered(pegs: PegCount, seed: Int, choices: [u8]) -> Game {
   position
 }
 
+// The finished star that a deal gives when each player always plays their lowest card.
+pub fn played_to_the_end(pegs: PegCount, seed: Int) -> Game {
+  var position = game.deal(pegs, seed)
+  while position.moves().first() is some(card) { position = position.after(card) }
+  position
+}
+
 // A whole game, in which each card is picked at random from those that can be played.
 pub fn random_game(pegs: PegCount, seed: Int) -> History {
   var history = History.new(pegs, seed), rng = random.new(seed)

@@ -1,5 +1,5 @@
 import math { tau }
-import ./helpers { played, wandered }
+import ./helpers { played, played_to_the_end, wandered }
 import ./ring { PegCount }
 
 test "a triangle is drawn between its pegs, and filled with its owner's mark" {
@@ -235,7 +235,7 @@ test "the picture shows the thread, the owners and the pegs where they are" (
 }
 
 test "so does the picture of a finished star, on every ring" {
-  game = wandered(each(7, 9, 11, 13), 1, List.filled(65, u8(0)))
+  game = played_to_the_end(each(7, 9, 11, 13), 1)
   expect game.turn is none
   expect_picture_shows(game.board)
 }

@@ -1,5 +1,5 @@
 import math { pi, tau }
-import ./helpers { played, wandered }
+import ./helpers { played, played_to_the_end, wandered }
 import ./ring { PegCount }
 
 test "the menu says what each card would do, or why it can't be played" {
@@ -150,7 +150,7 @@ test "each row's shape, area and place in the list fit its corners" (
 }
 
 test "so do the rows of a finished star, on every ring" {
-  game = wandered(each(7, 9, 11, 13), each(1, 2, 3), List.filled(65, u8(0)))
+  game = played_to_the_end(each(7, 9, 11, 13), each(1, 2, 3))
   expect game.turn is none
   expect_list_is_true(game.board)
 }
