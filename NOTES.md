@@ -32,11 +32,10 @@
 
 ### The game
 - A ring has an odd number of pegs, since on an even one three stretches could meet at one point.
-- The deck has one of each card, from 1 to three less than the number of pegs. It's dealt face up.
+- The deck has one of each card, from 1 to three less than the number of pegs.
 - A three-cornered piece on the rim is no triangle, since a triangle needs three sides of thread.
 - Cutting a triangle costs its owner the point, even if they cut it themselves. A triangle that's
   left by the cut is fresh, and goes to the cutter.
-- Equal scores are a draw.
 - X gets nothing for having to go first, though on 7 pegs O can force a win from every deal.
 
 ### The computer and its hints
@@ -48,13 +47,13 @@
   doesn't forget what was named. If two margins are owed, the wider counts.
 
 ### What's typed and shown
-- A blank line shows the picture again, and commands can be in either case.
+- Commands can be in either case.
 - `hint` followed by anything but `hard` isn't a command. Nor is a number that's too long to read,
   whether it's a card's or follows `undo`. Any other whole number after `undo` is taken for a stretch,
   and refused if it isn't a person's, even 0.
-- The picture never hides thread under a mark, so a triangle with no room for a letter has none.
-- A finished star can still be looked at. `quit` or the end of the input exits with 0, finished or
-  not. Input that can't be read exits with 1, and a wrong option with 2.
+- The picture never hides thread under a mark.
+- `quit` or the end of the input exits with 0, whether the star is finished or not. Input that can't
+  be read exits with 1, and a wrong option with 2.
 
 ### Saved games
 - A save holds the seats as they are now. Its name can be any path, and no folder is made for it.

@@ -18,6 +18,16 @@ test "a saved game resumes as it was left, and can be taken back to the deal" wi
   })
 }
 
+test "the README's first game is saved and resumed as it shows" with scenarios {
+  with_game(() => {
+    said = answers("--seed 1", "1, 5, save game.txt, quit")
+    expect said[2] == ["Saved 4 stretches to game.txt."]
+    expect read_file("game.txt") == saved_text(9, 1, "human", "normal", "1 1 5 4")
+    expect transcript("--load game.txt")[..2]
+      == ["Resumed after 4 stretches.", "Score: X 1, O 1. X holds 1 4 6. O holds 2 3 5."]
+  })
+}
+
 test "a seat is only overridden where it's given, and is saved as it is now" with scenarios {
   (options, x, o) = each(
     ("", "easy", "hard"),
