@@ -1,7 +1,7 @@
 // The text of a saved game, which people edit by hand and send by mail.
 import ./duel { Duel }
-import ./hints { Promises, Margin }
-import ./history { History, RefusedCard }
+import ./hints { Margin, Promises }
+import ./history { RefusedCard }
 import ./player { Seat }
 import ./ring { Card, PegCount }
 

@@ -1,5 +1,6 @@
 import random
 import ./helpers { played_file }
+import ./history { History }
 
 // A game that has been played at random for a while, with made-up promises, some for cards that
 // were taken back.
