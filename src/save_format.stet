@@ -79,7 +79,12 @@ fn Reader.read_word<T: Owned>(edit self, key: Str, wanted: Str, convert: fn(Str)
 
 // The same for a key and any count of numbers, which may run on over the lines that follow, since
 // mail wraps a long one.
-fn Reader.read_numbers<T: Owned>(edit self, key: Str, wanted: Str, convert: fn([Int]) -> T?) -> T {
+fn Reader.read_numbers<T: Owned>(
+  edit self,
+  key: Str,
+  wanted: Str,
+  convert: fn(take List<Int>) -> T?,
+) -> T {
   bad_line = @bad_line("{key}, and then {wanted}")
   words = @words_after(key) else fail bad_line
   var numbers = to_numbers(words) else fail bad_line
@@ -113,7 +118,7 @@ fn to_promised_cards(pegs: PegCount, seed: Int, numbers: [Int]) -> List<Card>? {
 fn Reader.read_promises(edit self, pegs: PegCount, seed: Int) -> Promises {
   var promises = Promises.new()
   while @words_after("promise") is not none {
-    margin = @read_numbers("promise", "a margin above 0", to_margin)
+    margin = @read_numbers("promise", "a margin above 0", numbers => to_margin(numbers))
     cards = @read_numbers("after", "cards that can be played", numbers => {
       to_promised_cards(pegs, seed, numbers)
     })
@@ -140,7 +145,7 @@ pub fn parse(text: Str) -> Duel {
   seed = reader.read_word("seed", "a whole number", word => word.to_int())
   x = reader.read_word("x", seat_names, word => Seat.from_name(word))
   o = reader.read_word("o", seat_names, word => Seat.from_name(word))
-  cards = reader.read_numbers("cards", "the number of each", numbers => some(copy numbers))
+  cards = reader.read_numbers("cards", "the number of each", numbers => some(numbers))
   promises = reader.read_promises(pegs, seed)
   reader.read_blank_end()
 
